@@ -1,0 +1,61 @@
+// Time as the rules see it: whole minutes, and where a worker is during them.
+
+// Counted from the start of 1970, in UTC.
+pub type Minute = Int where 0 <= it <= 4_000_000_000
+
+// The minutes from `start` up to `end`, which is left out.
+pub data Span { start: Minute, end: Minute } where start <= end
+
+pub fn Span.minutes(self) -> Int { @end - @start }
+
+pub fn Span.has(self, minute: Int) -> Bool { @start <= minute < @end }
+
+pub fn Span.shared_minutes(self, other: Span) -> Minute {
+  max(min(@end, other.end) - max(@start, other.start), 0)
+}
+
+// The minutes between two spans. It's 0 if they touch or overlap.
+pub fn Span.gap_to(self, other: Span) -> Int {
+  max(max(@start, other.start) - min(@end, other.end), 0)
+}
+
+// Spans with a night's rest between them belong to different shifts.
+const night_minutes = 8 * 60
+
+pub fn Span.is_near(self, other: Span) -> Bool { @gap_to(other) < night_minutes }
+
+// Cuts the span at each of `edges` that's inside it. The pieces are in order, and none is empty.
+pub fn Span.cut_at(self, edges: [Minute]) -> List<Span> {
+  claim result.sum(piece => piece.end - piece.start) == @end - @start
+
+  var pieces = List<Span>(), start: Minute = @start
+  for edge in edges.sorted() {
+    invariant @start <= start <= @end
+    invariant pieces.sum(piece => piece.end - piece.start) == start - @start
+
+    if start < edge < @end {
+      pieces.push(Span { start, end: edge })
+      start = edge
+    }
+  }
+
+  if start < @end { pieces.push(Span { start, end: @end }) }
+  pieces
+}
+
+// Where a worker is during a minute.
+pub type Place = off | at(Int)
+
+pub fn Place.branch_id(self) -> Int? {
+  match self {
+    :off => none
+    :at(branch_id) => branch_id
+  }
+}
+
+// Time at one branch, whether it's scheduled or worked.
+pub data Slot { branch_id: Int, span: Span }
+
+pub fn place_in(slot: Slot?, minute: Int) -> Place {
+  if slot is some(found) and found.span.has(minute) { :at(found.branch_id) } else { :off }
+}
