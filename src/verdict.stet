@@ -1,0 +1,130 @@
+// Decides, for one minute, who made it differ from what was promised, and what it earns.
+import json { Json }
+import time { DayNumber }
+import ./policy { Kind, Percent, Policy, kind_of }
+import ./promise { Change, Initiator, Standing, Target, replayed }
+import ./span { Place, place_in }
+
+pub table Cause      | initiator: Initiator? {
+  amendment          | :manager
+  request            | :worker
+  not_accepted       | :worker  // Added hours, which the worker neither accepted nor worked.
+  settled_on_manager | :manager
+  settled_on_worker  | :worker
+  grace              | none
+  meal_break         | none
+  unexplained        | none
+}
+
+pub Cause is Json
+
+// What's known about a minute in which the clock and the schedule disagree.
+pub type Excuse = settled(Initiator) | grace | meal_break | nothing
+
+pub data Verdict { cause: Cause, kind: Kind, notice_days: Int? = none, percent: Percent = 0 }
+
+// What the worker could count on. Added hours that they accepted earn their premium if they're
+// worked, and count as promised if they're taken away again.
+pub fn expected(standing: Standing, actual: Place) -> Place {
+  if actual == :off and standing.promised == :off { standing.accepted } else { standing.promised }
+}
+
+// Returns none if the minute went as it was posted.
+pub fn judge(
+  standing: Standing,
+  actual: Place,
+  excuse: Excuse,
+  day: DayNumber,
+  policy: Policy,
+) -> Verdict? {
+  // Only what a manager initiated earns a premium.
+  claim if result is some(verdict) and verdict.percent > 0 { verdict.cause.initiator == :manager }
+
+  // A manager's amendment earns the policy's premium, whether or not the worker accepted it.
+  claim if standing.amended_on() is some(on)
+      and actual == standing.scheduled()
+      and actual != standing.promised {
+    percent_of(result) == policy.percent(kind_of(standing.promised, actual), day - on)
+  }
+
+  // Time that was worked off the schedule, and has no excuse, is put before payroll.
+  claim if actual != :off and actual != standing.scheduled() and excuse == :nothing {
+    result?.cause == :unexplained
+  }
+
+  was = expected(standing, actual)
+  if actual == standing.scheduled() {
+    if standing.amended_on() is some(on) and was != actual {
+      kind = kind_of(was, actual)
+      percent = policy.percent(kind, day - on)
+      return Verdict { cause: :amendment, kind, notice_days: day - on, percent }
+    }
+
+    if standing.posted == standing.promised { return none }
+    return Verdict { cause: :request, kind: kind_of(standing.posted, standing.promised) }
+  }
+
+  kind = kind_of(standing.scheduled(), actual)
+  match excuse {
+    // This pays what an amendment on the day would have paid.
+    :settled(:manager) if was != actual => Verdict {
+      cause: :settled_on_manager,
+      kind: kind_of(was, actual),
+      notice_days: 0,
+      percent: policy.percent(kind_of(was, actual), 0),
+    }
+    :settled(:manager) => Verdict { cause: :settled_on_manager, kind }
+    :settled(:worker) => Verdict { cause: :settled_on_worker, kind }
+    _ if was == :off and actual == :off => Verdict { cause: :not_accepted, kind }
+    :grace => Verdict { cause: :grace, kind }
+    :meal_break => Verdict { cause: :meal_break, kind }
+    :nothing => Verdict { cause: :unexplained, kind }
+  }
+}
+
+spec fn percent_of(verdict: Verdict?) -> Int { verdict?.percent else 0 }
+
+// ## What holds for any history
+
+// A minute that the worker last changed themselves earns nothing, unless payroll finds that a
+// manager then overruled it. The request leaves every other minute as it was.
+pub proof fn a_request_earns_nothing(
+  earlier: [Change],
+  request: Change,
+  target: Target,
+  actual: Place,
+  excuse: Excuse,
+  policy: Policy,
+) {
+  require request.by == :worker and request.made_on <= target.day
+  require excuse != :settled(:manager)
+
+  claim if place_in(request.before, target.minute) == place_in(request.after, target.minute) {
+    replayed(earlier + [request], target) == replayed(earlier, target)
+  } else {
+    percent_of(judge(replayed(earlier + [request], target), actual, excuse, target.day, policy))
+      == 0
+  }
+}
+
+// Whatever came before, cancelling a promised minute at short notice pays every tier that applies.
+pub proof fn a_late_cancellation_is_paid(
+  earlier: [Change],
+  cancellation: Change,
+  target: Target,
+  excuse: Excuse,
+  policy: Policy,
+) {
+  require replayed(earlier, target).promised != :off
+  require cancellation.by == :manager and target.deadline < cancellation.made_on <= target.day
+  require place_in(cancellation.before, target.minute) != :off
+  require place_in(cancellation.after, target.minute) == :off
+
+  claim every tier in policy.tiers {
+    if target.day - cancellation.made_on < tier.under_days {
+      percent_of(
+        judge(replayed(earlier + [cancellation], target), :off, excuse, target.day, policy)
+      ) >= tier.cut
+    }
+  }
+}
