@@ -1,5 +1,7 @@
 // Helpers for the tests of the rules. They're all about day 100, and count hours from its start.
 import time { DayNumber }
+import ./differences { Day }
+import ./policy
 import ./promise { Change }
 import ./span { Minute, Slot, Span }
 
@@ -24,3 +26,7 @@ pub fn requested(notice_days: Int, before: Slot?, after: Slot?) -> Change {
 pub fn posted(shift: Slot) -> Change { amended(20, none, shift) }
 
 pub fn accepted(change: Change) -> Change { Change { ..change, accepted_on: change.made_on } }
+
+pub fn whole_day() -> Day {
+  Day { number: today, span: Span { start: at(0), end: at(24) }, policy: policy.standard() }
+}

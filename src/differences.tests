@@ -1,0 +1,67 @@
+import ./example { amended, at, hours, north, posted, south, whole_day }
+import ./policy { Kind }
+import ./verdict { Cause }
+
+fn clocked(start: Minute, end: Minute) -> Slot {
+  Slot { branch_id: north, span: Span { start, end } }
+}
+
+// Each difference's minutes, kind and cause.
+fn summary(history: History) -> List<(Int, Kind, Cause)> {
+  history.differences_on(whole_day())
+    .map(each => (each.span.minutes(), each.verdict.kind, each.verdict.cause))
+}
+
+fn nine_to_five(worked: [Slot]) -> History {
+  History { changes: [posted(hours(9, 17))], worked: copy worked, now: at(48) }
+}
+
+test "a shift that's split between two branches differs only where it changed" {
+  history = History {
+    changes: [
+      posted(hours(9, 17)),
+      amended(3, hours(9, 17), hours(9, 12)),
+      amended(3, none, hours(13, 19, south)),
+    ],
+    worked: [hours(9, 12), hours(13, 19, south)],
+    now: at(48),
+  }
+
+  expect summary(history)
+    == [(60, :cut, :amendment), (240, :moved, :amendment), (120, :added, :amendment)]
+}
+
+test "the grace has a limit, on either side of a shift" {
+  expect summary(nine_to_five([clocked(at(8, 55), at(16, 55))]))
+    == [(5, :added, :grace), (5, :cut, :grace)]
+  expect summary(nine_to_five([clocked(at(9, 6), at(17, 6))]))
+    == [(6, :cut, :unexplained), (6, :added, :unexplained)]
+}
+
+test "a short gap between two stretches is a break" {
+  expect summary(nine_to_five([hours(9, 12), clocked(at(12, 35), at(17))]))
+    == [(35, :cut, :meal_break)]
+  expect summary(nine_to_five([hours(9, 12), clocked(at(12, 36), at(17))]))
+    == [(36, :cut, :unexplained)]
+  expect summary(nine_to_five([clocked(at(9, 30), at(17))])) == [(30, :cut, :unexplained)]
+}
+
+test "what's left of a settled difference is still unexplained, however short" {
+  var history = nine_to_five([hours(9, 16)])
+  history.settlements.push(Settlement {
+    span: Span { start: at(16), end: at(16, 57) },
+    scheduled: :at(north),
+    actual: :off,
+    by: :manager,
+  })
+
+  expect summary(history) == [(57, :cut, :settled_on_manager), (3, :cut, :unexplained)]
+
+  // Once the clock is corrected, the settlement is about something that didn't happen.
+  history.worked.push(hours(16, 17, south))
+  expect summary(history) == [(60, :moved, :unexplained)]
+}
+
+test "nobody is absent from the part of a shift that's still to come" {
+  expect summary(History { ..nine_to_five([]), now: at(10) }) == [(60, :cut, :unexplained)]
+}
