@@ -11,6 +11,13 @@ pub fn Span.minutes(self) -> Int { @end - @start }
 pub fn Span.has(self, minute: Int) -> Bool { @start <= minute < @end }
 
 pub fn Span.shared_minutes(self, other: Span) -> Minute {
+  claim result == range_list(@start, @end).count(minute => other.start <= minute < other.end)
+
+  prove every n in 0..@end - @start + 1 {
+    range_list(@start, @start + n).count(minute => other.start <= minute < other.end)
+      == max(min(@start + n, other.end) - max(@start, other.start), 0)
+  }
+
   max(min(@end, other.end) - max(@start, other.start), 0)
 }
 
