@@ -55,3 +55,8 @@ Branches is tables.Shared { name = "branch" }
 pub fn branches_for_admin(_: Staff<Text>) -> sql.Writable<Branches, sql.Everyone> {
   Branches.rows()
 }
+
+pub type Chain {}
+Chain is tables.Shared { name = "chain" }
+
+pub fn chain() -> sql.Writable<Chain, sql.Everyone> { Chain.rows() }

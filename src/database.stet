@@ -25,5 +25,13 @@ pub Migrations is db.Schema {
       "create_branch",
       "create table branch (id bigserial primary key, name text not null unique)",
     ),
+    db.step(
+      "create_chain",
+      """
+        create table chain (
+          is_only_row boolean primary key default true check (is_only_row),
+          time_zone text not null)
+        """,
+    ),
   ]
 }

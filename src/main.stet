@@ -5,18 +5,33 @@ import cores
 import keys
 import settings
 import system
+import tzdata
 import server/config
 import server/db { Db, Tx }
 import server/http
 import ./access { Role }
 import ./accounts
 import ./branches
+import ./calendar { Calendar }
 import ./database
 
 fn add_routes(edit router: http.Router<Text>) {
   accounts.add_routes(edit router)
   branches.add_routes(edit router)
   router.health("/healthz", () => true)
+}
+
+// Another zone would move the ends of the weeks, and some minutes would be paid twice or never. So
+// the first start records the zone, and later ones have to agree.
+fn keep_time_zone(name: Str) {
+  recorded = db.transaction(tx => {
+    tx.execute("insert into {access.chain()} (time_zone) values ({name}) on conflict do nothing")
+    tx.one<Text>("select time_zone from {access.chain()}")
+  })
+
+  if recorded != name {
+    fail config.invalid("TIME_ZONE", "the database was begun in another zone")
+  }
 }
 
 // HOSTS lists the names that the server answers to, and DATABASE_URL names the database.
@@ -29,6 +44,9 @@ fn main() {
     fail config.invalid("ADMIN_TOKEN", "it's under 16 bytes, so it could be guessed")
   }
 
+  zone_name = Env.get("TIME_ZONE") else fail config.invalid("TIME_ZONE", "it isn't set")
+  zone = tzdata.load(zone_name) else fail config.invalid("TIME_ZONE", "it isn't an IANA time zone")
+
   http_config = http.Config { max_body: 65_536, staff_role: Int(Role.admin) }
 
   // Check the settings first, since a migration can't be undone.
@@ -38,9 +56,10 @@ fn main() {
   // handler has checked is still true when it commits.
   var opened = db.open_from_settings(db.all_serializable())
   opened.migrate<database.Migrations>()
+  with Db = opened { keep_time_zone(zone_name) }
 
   cores.each(config.core_count(port), _ => {
-    with Db = opened {
+    with Db = opened, settings.Given = settings.give(Calendar { zone }) {
       http.serve(
         host,
         port,

@@ -26,8 +26,10 @@ pub fn Span.gap_to(self, other: Span) -> Int {
   max(max(@start, other.start) - min(@end, other.end), 0)
 }
 
+pub const longest_shift = 24 * 60
+
 // Spans with a night's rest between them belong to different shifts.
-const night_minutes = 8 * 60
+pub const night_minutes = 8 * 60
 
 pub fn Span.is_near(self, other: Span) -> Bool { @gap_to(other) < night_minutes }
 
