@@ -1,12 +1,15 @@
 // Who is calling, and which rows they may reach. A statement takes each table from one of these
 // functions, so a handler can't forget whose rows they are.
 
+import error
 import json { Json }
 import keys
 import sql { Row }
 import server/auth
-import server/http { Staff }
+import server/db { Tx }
+import server/http { SignedIn, Staff }
 import server/tables
+import server/verbs
 
 // ## Callers
 
@@ -36,6 +39,35 @@ pub fn sign_in(request: http.SignInRequest, admin_token: keys.Key) -> auth.SignI
   })
 }
 
+// Anyone who's signed in. An account's role never changes.
+pub check Member { pub id: Int, pub role: Role }
+
+fn member_of(by: SignedIn<Text>) -> Member {
+  Member { id: by.id.to_int() else panic("sign_in gives a row's id"), role: Role.all[by.role] }
+}
+
+pub Member is verbs.Caller<Text> {
+  checks = []
+  fn admit(take by: SignedIn<Text>, _given: (), edit _tx: verbs.NoDatabase) -> Member {
+    member_of(by)
+  }
+}
+
+fn id_in_role(by: SignedIn<Text>, role: Role) -> Int {
+  member = member_of(by)
+  if member.role != role { fail error.forbidden() }
+  member.id
+}
+
+pub check Manager { pub id: Int }
+
+pub Manager is verbs.Caller<Text> {
+  checks = ["manager"]
+  fn admit(take by: SignedIn<Text>, _given: (), edit _tx: verbs.NoDatabase) -> Manager {
+    Manager { id: id_in_role(by, :manager) }
+  }
+}
+
 // ## Accounts and branches
 
 pub type Accounts {}
@@ -49,11 +81,29 @@ pub fn accounts_for_admin(admin: Staff<Text>) -> sql.Writable<Accounts, sql.Ever
   Accounts.whole().for_staff(admin)
 }
 
+pub data Colleague is Json, Row { id: Int, name: Text, role: Role }
+
+pub fn colleagues() -> sql.Rows<Colleague> { Accounts.whole().any_owner_read<Colleague>("true") }
+
+pub fn has_role(edit tx: Tx, id: Int, role: Role) -> Bool {
+  tx.find<Colleague>(colleagues(), id)?.role == role
+}
+
 pub type Branches {}
 Branches is tables.Shared { name = "branch" }
 
+pub fn branches() -> sql.Rows<Branches> { Branches.rows().read_only() }
+
 pub fn branches_for_admin(_: Staff<Text>) -> sql.Writable<Branches, sql.Everyone> {
   Branches.rows()
+}
+
+// Which branches each manager runs.
+pub type Postings {}
+Postings is tables.Shared { name = "posting" }
+
+pub fn postings_for_admin(_: Staff<Text>) -> sql.Writable<Postings, sql.Everyone> {
+  Postings.rows()
 }
 
 pub type Chain {}

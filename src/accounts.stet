@@ -2,14 +2,17 @@
 import json { Json }
 import sql { Row }
 import server/auth
-import server/db { Tx }
+import server/db { Page, Tx }
 import server/http { Created, Staff }
+import server/owned
 import server/row
 import server/verbs { Verbs }
-import ./access { Role }
+import ./access { Colleague, Member, Role }
 
 pub fn add_routes(edit router: http.Router<Text>) {
+  router.read("GET /accounts", list_accounts)
   router.change("POST /accounts", add_account)
+  router.change("DELETE /accounts/:id/token", end_token)
 
   // A token is never stored, so a retry can't be sent the same one. It gets a new one.
   router.change("POST /accounts/:id/token", replace_token, key: :ignored)
@@ -34,4 +37,13 @@ fn replace_token(admin: Staff<Text>, edit tx: Tx, id: Int) -> http.Response {
     "update {access.accounts_for_admin(admin)} set token_hash = {token.hash} where id = {id}"
   )
   http.json_with_token(201, "token", token)
+}
+
+// The account stays, so that someone who has left is still paid for their last week.
+fn end_token(admin: Staff<Text>, edit tx: Tx, id: Int) {
+  tx.must_change("update {access.accounts_for_admin(admin)} set token_hash = null where id = {id}")
+}
+
+fn list_accounts(_: Member, paging: owned.Wanted<500>) -> Page<Colleague> {
+  db.page<Colleague>(access.colleagues(), "id", paging.page())
 }

@@ -33,5 +33,14 @@ pub Migrations is db.Schema {
           time_zone text not null)
         """,
     ),
+    db.step(
+      "create_posting",
+      """
+        create table posting (
+          manager_id bigint not null references account,
+          branch_id bigint not null references branch,
+          primary key (manager_id, branch_id))
+        """,
+    ),
   ]
 }

@@ -33,3 +33,39 @@ pub fn add_person(name: Str, role: Str) -> Person {
     .int_at("id")
   Person { id, client: with_token(name, admin().post("/accounts/{id}/token", "").text_at("token")) }
 }
+
+// Ann and Bo are crew. Max runs both branches, Sue runs only South, and Pat is payroll.
+pub data Chain {
+  north: Int,
+  south: Int,
+  ann: Person,
+  bo: Person,
+  max: Person,
+  sue: Person,
+  pat: Person,
+}
+
+pub fn with_chain(scene: fn(Chain)) {
+  with_server(() => {
+    chain = Chain {
+      north: admin().post("/branches", `{"name":"North"}`).int_at("id"),
+      south: admin().post("/branches", `{"name":"South"}`).int_at("id"),
+      ann: add_person("ann", "crew"),
+      bo: add_person("bo", "crew"),
+      max: add_person("max", "manager"),
+      sue: add_person("sue", "manager"),
+      pat: add_person("pat", "payroll"),
+    }
+
+    postings = [
+      (chain.north, chain.max.id),
+      (chain.south, chain.max.id),
+      (chain.south, chain.sue.id),
+    ]
+    for (branch, manager) in postings {
+      expect admin().put("/branches/{branch}/managers/{manager}", "").status() == 204
+    }
+
+    scene(chain)
+  })
+}
