@@ -89,6 +89,10 @@ pub fn has_role(edit tx: Tx, id: Int, role: Role) -> Bool {
   tx.find<Colleague>(colleagues(), id)?.role == role
 }
 
+pub fn check_is_crew(edit tx: Tx, id: Int) {
+  if not has_role(edit tx, id, :crew) { fail error.new(404, "There's no crew member {id}.") }
+}
+
 pub type Branches {}
 Branches is tables.Shared { name = "branch" }
 
@@ -106,7 +110,36 @@ pub fn postings_for_admin(_: Staff<Text>) -> sql.Writable<Postings, sql.Everyone
   Postings.rows()
 }
 
+fn branches_run_by(manager_id: Int) -> sql.Rows<Postings> {
+  Postings.rows().where("manager_id = {manager_id}").read_only()
+}
+
+// Fails with 403 unless the manager runs every one of the branches.
+pub fn check_runs(edit tx: Tx, manager_id: Int, branch_ids: [Int]) {
+  theirs = tx.all<Int>("select branch_id from {branches_run_by(manager_id)}")
+  if not branch_ids.all(id => theirs.has(id)) { fail error.forbidden() }
+}
+
 pub type Chain {}
 Chain is tables.Shared { name = "chain" }
 
 pub fn chain() -> sql.Writable<Chain, sql.Everyone> { Chain.rows() }
+
+// ## Schedules
+
+pub type Shifts {}
+
+Shifts is tables.Shared {
+  name = "shift"
+  fixed = ["worker_id"]
+}
+
+// A posted schedule is open to the whole chain, as it would be on a kitchen's wall.
+pub fn posted_shifts() -> sql.Rows<Shifts> { Shifts.rows().read_only() }
+
+pub type Changes {}
+Changes is tables.Shared { name = "shift_change" }
+
+// package.stet lets only schedule.stet call these two.
+pub fn shifts_to_change() -> sql.Writable<Shifts, sql.Everyone> { Shifts.rows() }
+pub fn changes_to_record() -> sql.Writable<Changes, sql.Everyone> { Changes.rows() }

@@ -14,10 +14,12 @@ import ./accounts
 import ./branches
 import ./calendar { Calendar }
 import ./database
+import ./shifts
 
 fn add_routes(edit router: http.Router<Text>) {
   accounts.add_routes(edit router)
   branches.add_routes(edit router)
+  shifts.add_routes(edit router)
   router.health("/healthz", () => true)
 }
 

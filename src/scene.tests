@@ -2,8 +2,9 @@
 // clock. A scene begins on Monday 2027-03-01, just after 09:00 UTC.
 import json
 import keys { FakeKeys }
+import time
 import server/db { Schema }
-import server/scenarios { TestClient, as_user }
+import server/scenarios { Reply, TestClient, as_user, move_clock }
 import server/test_db
 import ./database
 import ./main
@@ -68,4 +69,29 @@ pub fn with_chain(scene: fn(Chain)) {
 
     scene(chain)
   })
+}
+
+// Times are in March 2027, so "22 09:00" is nine o'clock on Monday the 22nd.
+pub fn stamp(when: Str) -> Text { "2027-03-{when.replace(" ", "T")}:00Z" }
+
+pub fn go_to(when: Str) {
+  move_clock((time.parse(stamp(when)) else panic("it's a time")) - Clock.now())
+}
+
+pub fn times(start: Str, end: Str) -> json.Writer {
+  json.object().put("starts_at", stamp(start)).put("ends_at", stamp(end))
+}
+
+pub fn hours_json(branch_id: Int, start: Str, end: Str) -> Text {
+  times(start, end).put("branch_id", branch_id).finish()
+}
+
+pub fn try_publish(manager: Person, branch_id: Int, worker: Person, start: Str, end: Str) -> Reply {
+  shift = times(start, end).put("worker_id", worker.id).finish()
+  manager.client.post("/branches/{branch_id}/shifts", "\{\"shifts\":[{shift}]}")
+}
+
+// Returns the shift's id.
+pub fn publish(manager: Person, branch_id: Int, worker: Person, start: Str, end: Str) -> Int {
+  try_publish(manager, branch_id, worker, start, end).int_at("ids.0")
 }

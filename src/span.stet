@@ -68,3 +68,18 @@ pub data Slot { branch_id: Int, span: Span }
 pub fn place_in(slot: Slot?, minute: Int) -> Place {
   if slot is some(found) and found.span.has(minute) { :at(found.branch_id) } else { :off }
 }
+
+// Whether the two put the worker in different places at some time before `now`.
+pub fn differ_before(now: Minute, a: Slot?, b: Slot?) -> Bool {
+  claim every minute: Int {
+    if not result and minute < now { place_in(a, minute) == place_in(b, minute) }
+  }
+
+  part_before(now, a) != part_before(now, b)
+}
+
+fn part_before(now: Minute, slot: Slot?) -> Slot? {
+  Slot { branch_id, span } = try slot
+  if span.start >= now { return none }
+  Slot { branch_id, span: Span { start: span.start, end: min(span.end, now) } }
+}

@@ -1,0 +1,101 @@
+// The one way to change a shift. Each change is recorded with who initiated it, since premiums are
+// worked out from those records, and never from the shifts as they now are.
+import error
+import json { Json }
+import sql { Row }
+import server/db { Tx }
+import server/row
+import ./access { Manager }
+import ./calendar
+import ./hours { Hours, Move, MoveRow }
+import ./promise { Initiator }
+import ./span
+
+pub data Shift { id: Int, worker_id: Int, branch_id: Int, starts_at: Moment, ends_at: Moment }
+pub Shift is Json
+pub Shift is Row
+
+pub fn Shift.hours(self) -> Hours {
+  Hours { branch_id: @branch_id, starts_at: @starts_at, ends_at: @ends_at }
+}
+
+pub fn find(edit tx: Tx, id: Int) -> Shift? { tx.find<Shift>(access.posted_shifts(), id) }
+
+// Fails if the worker's schedule can't make this move now. `shift` is what it starts from.
+pub fn check_move(edit tx: Tx, worker_id: Int, shift: Shift?, after: Hours?) {
+  if after is some(hours) { hours.check_times() }
+
+  now = calendar.minute_of(Clock.now())
+  if span.differ_before(
+    now,
+    shift.map(each => each.hours().slot()),
+    after.map(each => each.slot()),
+  ) {
+    fail error.conflict("Time that has passed can't be rescheduled.", code: "in_the_past")
+  }
+
+  hours = after else return
+  clash = tx.one<Int>("""
+    select id from {access.posted_shifts()}
+    where worker_id = {worker_id} and ends_at > {hours.starts_at} and starts_at < {hours.ends_at}
+      and id is distinct from {shift?.id}
+    limit 1
+    """)
+  if clash is some(id) {
+    fail error.conflict("That overlaps shift {id}.", code: "overlap")
+  }
+}
+
+data Origin is Row { initiator: Initiator, made_by: Int }
+
+data NewChange is Row {
+  worker_id: Int,
+  shift_id: Int,
+  made_at: Moment,
+  origin: Origin,
+  move: MoveRow,
+}
+
+// Returns the shift's id.
+fn apply(edit tx: Tx, origin: Origin, worker_id: Int, shift: Shift?, after: Hours?) -> Int {
+  check_move(edit tx, worker_id, shift, after)
+
+  shifts = access.shifts_to_change()
+  shift_id = match (shift, after) {
+    (none, some(hours)) => row.required(tx.execute_one<Int>("""
+      insert into {shifts} (worker_id, branch_id, starts_at, ends_at)
+      values ({worker_id}, {hours.branch_id}, {hours.starts_at}, {hours.ends_at}) returning id
+      """))
+    (some(current), some(hours)) => {
+      Hours { branch_id, starts_at, ends_at } = hours
+      tx.save(shifts, current, Shift { ..current, branch_id, starts_at, ends_at })
+      current.id
+    }
+    (some(current), none) => {
+      tx.delete(shifts, current)
+      current.id
+    }
+    (none, none) => panic("a change has a shift, or new hours")
+  }
+
+  move = Move { before: shift.map(each => each.hours()), after }
+  tx.insert(access.changes_to_record(), NewChange {
+    worker_id,
+    shift_id,
+    made_at: Clock.now(),
+    origin,
+    move: move.row(),
+  })
+
+  shift_id
+}
+
+// A manager's own change. Returns the shift's id.
+pub fn amend(edit tx: Tx, manager: Manager, worker_id: Int, shift: Shift?, after: Hours?) -> Int {
+  access.check_runs(
+    edit tx,
+    manager.id,
+    Move { before: shift.map(each => each.hours()), after }.branch_ids(),
+  )
+  apply(edit tx, Origin { initiator: :manager, made_by: manager.id }, worker_id, shift, after)
+}
