@@ -59,6 +59,15 @@ fn id_in_role(by: SignedIn<Text>, role: Role) -> Int {
   member.id
 }
 
+pub check Crew { pub id: Int }
+
+pub Crew is verbs.Caller<Text> {
+  checks = ["crew"]
+  fn admit(take by: SignedIn<Text>, _given: (), edit _tx: verbs.NoDatabase) -> Crew {
+    Crew { id: id_in_role(by, :crew) }
+  }
+}
+
 pub check Manager { pub id: Int }
 
 pub Manager is verbs.Caller<Text> {
@@ -143,3 +152,23 @@ Changes is tables.Shared { name = "shift_change" }
 // package.stet lets only schedule.stet call these two.
 pub fn shifts_to_change() -> sql.Writable<Shifts, sql.Everyone> { Shifts.rows() }
 pub fn changes_to_record() -> sql.Writable<Changes, sql.Everyone> { Changes.rows() }
+
+pub fn own_changes(worker: Crew) -> sql.Writable<Changes, sql.Everyone> {
+  Changes.rows().where("worker_id = {worker.id}")
+}
+
+pub fn changes_seen_by(member: Member) -> sql.Rows<Changes> {
+  changes = Changes.rows().read_only()
+  match member.role {
+    :crew => changes.where("worker_id = {member.id}")
+    :manager => {
+      theirs = branches_run_by(member.id)
+      changes.where("""
+        old_branch_id in (select branch_id from {theirs})
+        or new_branch_id in (select branch_id from {theirs})
+        """)
+    }
+    :payroll => changes
+    :admin => fail error.forbidden()
+  }
+}

@@ -1,5 +1,6 @@
 // The tables, and the rules that the database keeps for every route.
 import server/db
+import server/db_rules
 import server/idempotency_sql
 
 pub type Migrations {}
@@ -74,5 +75,26 @@ pub Migrations is db.Schema {
         create index on shift_change (worker_id, new_starts_at)
         """,
     ),
+    db.step(
+      "add_acceptance",
+      """
+        alter table shift_change add accepted_at timestamptz;
+        create index on shift_change (shift_id)
+        """,
+    ),
+    db_rules.on_update(
+      "change_is_only_accepted",
+      "shift_change",
+      """
+        old.accepted_at is null
+        and (new.id, new.worker_id, new.initiator, new.made_by, new.made_at,
+          new.old_branch_id, new.old_starts_at, new.old_ends_at,
+          new.new_branch_id, new.new_starts_at, new.new_ends_at)
+        is not distinct from (old.id, old.worker_id, old.initiator, old.made_by, old.made_at,
+          old.old_branch_id, old.old_starts_at, old.old_ends_at,
+          old.new_branch_id, old.new_starts_at, old.new_ends_at)
+        """,
+    ),
+    db_rules.on_delete("change_is_kept", "shift_change", "false"),
   ]
 }

@@ -13,6 +13,7 @@ import ./access { Role }
 import ./accounts
 import ./branches
 import ./calendar { Calendar }
+import ./changes
 import ./database
 import ./shifts
 
@@ -20,6 +21,7 @@ fn add_routes(edit router: http.Router<Text>) {
   accounts.add_routes(edit router)
   branches.add_routes(edit router)
   shifts.add_routes(edit router)
+  changes.add_routes(edit router)
   router.health("/healthz", () => true)
 }
 

@@ -2,6 +2,7 @@
 // clock. A scene begins on Monday 2027-03-01, just after 09:00 UTC.
 import json
 import keys { FakeKeys }
+import sql
 import time
 import server/db { Schema }
 import server/scenarios { Reply, TestClient, as_user, move_clock }
@@ -94,4 +95,16 @@ pub fn try_publish(manager: Person, branch_id: Int, worker: Person, start: Str, 
 // Returns the shift's id.
 pub fn publish(manager: Person, branch_id: Int, worker: Person, start: Str, end: Str) -> Int {
   try_publish(manager, branch_id, worker, start, end).int_at("ids.0")
+}
+
+// Whether one of the database's own rules stops a write that no route would send.
+pub fn is_refused(statement: Sql) -> Bool {
+  with db.Pool = db.new_pool(), db.Db = test_db.of_scene() {
+    _ = db.execute(db.unchecked(statement)) catch e {
+      expect e.cause is :rejected | :constraint(_)
+      return true
+    }
+  }
+
+  false
 }
