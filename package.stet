@@ -8,4 +8,5 @@ limits src/main.stet
   // One file says which rows a statement can reach. Plain SQL can reach any.
   only src/access may use server/tables
   only src/schedule may use src/access.shifts_to_change, src/access.changes_to_record
+  only src/requests may use src/schedule.grant
   nobody may use db.unchecked

@@ -172,3 +172,29 @@ pub fn changes_seen_by(member: Member) -> sql.Rows<Changes> {
     :admin => fail error.forbidden()
   }
 }
+
+pub type Requests {}
+
+Requests is tables.Shared {
+  name = "request"
+  fixed = ["worker_id"]
+}
+
+pub fn own_requests(worker: Crew) -> sql.Writable<Requests, sql.Everyone> {
+  Requests.rows().restrict_to("worker_id = {worker.id}")
+}
+
+// The requests that the member made, or may answer.
+pub fn requests_of(member: Member) -> sql.Writable<Requests, sql.Everyone> {
+  match member.role {
+    :crew => Requests.rows().where("worker_id = {member.id}")
+    :manager => {
+      theirs = branches_run_by(member.id)
+      Requests.rows().where("""
+        old_branch_id in (select branch_id from {theirs})
+        or new_branch_id in (select branch_id from {theirs})
+        """)
+    }
+    :payroll | :admin => fail error.forbidden()
+  }
+}

@@ -96,5 +96,37 @@ pub Migrations is db.Schema {
         """,
     ),
     db_rules.on_delete("change_is_kept", "shift_change", "false"),
+    db.step(
+      "create_request",
+      """
+        create table request (
+          id bigserial primary key,
+          worker_id bigint not null references account,
+          shift_id bigint,
+          status text not null default 'pending',
+          old_branch_id bigint references branch,
+          old_starts_at timestamptz,
+          old_ends_at timestamptz,
+          new_branch_id bigint references branch,
+          new_starts_at timestamptz,
+          new_ends_at timestamptz,
+          check (num_nulls(shift_id, old_branch_id, old_starts_at, old_ends_at) in (0, 4)),
+          check (num_nulls(new_branch_id, new_starts_at, new_ends_at) in (0, 3)));
+        create index on request (worker_id, id);
+        alter table shift_change
+          add request_id bigint references request,
+          add constraint worker_has_request check ((initiator = 'worker') = (request_id is not null)),
+          add constraint request_is_used_once unique (request_id, worker_id)
+        """,
+    ),
+    db_rules.on_insert(
+      "change_was_requested",
+      "shift_change",
+      """
+        new.request_id is null or exists (
+          select 1 from request
+          where id = new.request_id and status = 'approved' and worker_id = new.worker_id)
+        """,
+    ),
   ]
 }

@@ -15,6 +15,7 @@ import ./branches
 import ./calendar { Calendar }
 import ./changes
 import ./database
+import ./requests
 import ./shifts
 
 fn add_routes(edit router: http.Router<Text>) {
@@ -22,6 +23,7 @@ fn add_routes(edit router: http.Router<Text>) {
   branches.add_routes(edit router)
   shifts.add_routes(edit router)
   changes.add_routes(edit router)
+  requests.add_routes(edit router)
   router.health("/healthz", () => true)
 }
 

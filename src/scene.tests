@@ -97,6 +97,13 @@ pub fn publish(manager: Person, branch_id: Int, worker: Person, start: Str, end:
   try_publish(manager, branch_id, worker, start, end).int_at("ids.0")
 }
 
+pub fn ask(worker: Person, shift_id: Int?, hours: Str?) -> Reply {
+  worker.client.post(
+    "/requests",
+    "\{\"shift_id\":{json.encode(shift_id)},\"hours\":{hours else "null"}}",
+  )
+}
+
 // Whether one of the database's own rules stops a write that no route would send.
 pub fn is_refused(statement: Sql) -> Bool {
   with db.Pool = db.new_pool(), db.Db = test_db.of_scene() {

@@ -5,7 +5,7 @@ import json { Json }
 import sql { Row }
 import server/db { Tx }
 import server/row
-import ./access { Manager }
+import ./access { Manager, Member }
 import ./calendar
 import ./hours { Hours, Move, MoveRow }
 import ./promise { Initiator }
@@ -46,7 +46,7 @@ pub fn check_move(edit tx: Tx, worker_id: Int, shift: Shift?, after: Hours?) {
   }
 }
 
-data Origin is Row { initiator: Initiator, made_by: Int }
+data Origin is Row { initiator: Initiator, made_by: Int, request_id: Int? = none }
 
 data NewChange is Row {
   worker_id: Int,
@@ -98,4 +98,22 @@ pub fn amend(edit tx: Tx, manager: Manager, worker_id: Int, shift: Shift?, after
     Move { before: shift.map(each => each.hours()), after }.branch_ids(),
   )
   apply(edit tx, Origin { initiator: :manager, made_by: manager.id }, worker_id, shift, after)
+}
+
+// A change that the worker asked for. The database refuses it unless that request is approved.
+pub fn grant(
+  edit tx: Tx,
+  approver: Member,
+  request_id: Int,
+  worker_id: Int,
+  shift: Shift?,
+  after: Hours?,
+) {
+  _ = apply(
+    edit tx,
+    Origin { initiator: :worker, made_by: approver.id, request_id },
+    worker_id,
+    shift,
+    after,
+  )
 }

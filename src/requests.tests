@@ -1,0 +1,82 @@
+import keys { KeyChecks }
+import tasks
+import server/scenarios
+import ./scene { ask, fake_keys, go_to, hours_json, is_refused, publish, with_chain }
+
+with scenarios
+with Keys, KeyChecks = fake_keys()
+
+test "an approved request changes the shift, on the worker's initiative" {
+  with_chain(chain => {
+    shift = publish(chain.max, chain.north, chain.ann, "05 09:00", "05 17:00")
+    id = ask(chain.ann, shift, hours_json(chain.south, "05 09:00", "05 12:00")).int_at("id")
+    expect chain.sue.client.get("/requests?status=pending").int_at("items.0.id") == id
+    expect chain.bo.client.get("/requests").int_at("items.size") == 0
+
+    // Sue runs only one of the two branches.
+    approvers = [chain.ann, chain.bo, chain.sue, chain.pat, chain.max, chain.max]
+    expect approvers.map(each => each.client.post("/requests/{id}/approve", "").status())
+      == [403, 404, 403, 403, 204, 409]
+
+    change = chain.ann.client.get("/changes")
+    expect change.text_at("items.0.initiator") == "worker"
+    expect change.int_at("items.0.after.branch_id") == chain.south
+  })
+}
+
+test "a worker asks only about their own shifts, or for an extra one" {
+  with_chain(chain => {
+    shift = publish(chain.max, chain.north, chain.ann, "05 09:00", "05 17:00")
+    expect ask(chain.bo, shift, none).status() == 404
+    expect ask(chain.max, shift, none).status() == 403
+    expect ask(chain.ann, none, none).status() == 400
+    expect ask(chain.ann, none, hours_json(99, "06 09:00", "06 17:00")).status() == 404
+    expect ask(chain.ann, none, hours_json(chain.south, "05 16:00", "05 20:00")).text_at("code")
+      == "overlap"
+
+    id = ask(chain.ann, none, hours_json(chain.south, "05 17:00", "05 20:00")).int_at("id")
+    expect chain.sue.client.post("/requests/{id}/approve", "").status() == 204
+    expect chain.ann.client.get("/weeks/2027-03-01/shifts").int_at("items.size") == 2
+  })
+}
+
+test "a request can't be approved once its shift has changed, or begun" {
+  with_chain(chain => {
+    shift = publish(chain.max, chain.north, chain.ann, "05 09:00", "05 17:00")
+    first = ask(chain.ann, shift, none).int_at("id")
+    _ = chain.max.client.put("/shifts/{shift}", hours_json(chain.north, "05 09:00", "05 20:00"))
+    expect chain.max.client.post("/requests/{first}/approve", "").text_at("code") == "out_of_date"
+    expect chain.ann.client.post("/requests/{first}/decline", "").status() == 403
+    expect chain.max.client.post("/requests/{first}/withdraw", "").status() == 403
+    expect chain.max.client.post("/requests/{first}/decline", "").status() == 204
+
+    second = ask(chain.ann, shift, none).int_at("id")
+    go_to("05 10:00")
+    expect chain.max.client.post("/requests/{second}/approve", "").text_at("code") == "in_the_past"
+  })
+}
+
+test "a request that's withdrawn as it's approved ends one way or the other" {
+  with_chain(chain => {
+    id = ask(chain.ann, publish(chain.max, chain.north, chain.ann, "05 09:00", "05 17:00"), none)
+      .int_at("id")
+    calls = [(chain.max, "approve"), (chain.ann, "withdraw")]
+    statuses =
+      tasks.map_index(2, i => calls[i].0.client.post("/requests/{id}/{calls[i].1}", "").status())
+    expect statuses.sorted() == [204, 409]
+    expect chain.ann.client.get("/weeks/2027-03-01/shifts").int_at("items.size")
+      == if statuses[0] == 204 { 0 } else { 1 }
+  })
+}
+
+test "the database refuses to call a change the worker's without their approved request" {
+  with_chain(chain => {
+    id = ask(chain.ann, publish(chain.max, chain.north, chain.ann, "05 09:00", "05 17:00"), none)
+      .int_at("id")
+    request_id: Int? = each(none, id)
+    expect is_refused("""
+      insert into shift_change (worker_id, shift_id, initiator, made_by, made_at, request_id)
+      values ({chain.ann.id}, 1, 'worker', {chain.max.id}, now(), {request_id})
+      """)
+  })
+}
