@@ -187,7 +187,7 @@ pub fn own_requests(worker: Crew) -> sql.Writable<Requests, sql.Everyone> {
 // The requests that the member made, or may answer.
 pub fn requests_of(member: Member) -> sql.Writable<Requests, sql.Everyone> {
   match member.role {
-    :crew => Requests.rows().where("worker_id = {member.id}")
+    :crew => Requests.rows().where_any(["worker_id = {member.id}", "partner_id = {member.id}"])
     :manager => {
       theirs = branches_run_by(member.id)
       Requests.rows().where("""

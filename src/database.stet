@@ -128,5 +128,25 @@ pub Migrations is db.Schema {
           where id = new.request_id and status = 'approved' and worker_id = new.worker_id)
         """,
     ),
+    db.step(
+      "add_trades",
+      """
+        alter table request
+          add partner_id bigint references account check (partner_id <> worker_id),
+          add partner_shift_id bigint;
+        create index on request (partner_id, id)
+        """,
+    ),
+    db_rules.drop("change_was_requested"),
+    db_rules.on_insert(
+      "change_was_requested_or_traded",
+      "shift_change",
+      """
+        new.request_id is null or exists (
+          select 1 from request
+          where id = new.request_id and status = 'approved'
+            and new.worker_id in (worker_id, partner_id))
+        """,
+    ),
   ]
 }

@@ -1,5 +1,6 @@
-// A worker asks for a change, and a manager approves or declines it as it stands. That's the only
-// way for a change to count as the worker's.
+// A worker asks for a change, and a manager approves or declines it as it stands. A trade is a
+// request that another worker, its partner, approves. There's no other way for a change to count as
+// a worker's.
 import error
 import json { Json }
 import sql { Row }
@@ -16,6 +17,7 @@ import ./schedule { Shift }
 pub fn add_routes(edit router: http.Router<Text>) {
   router.read("GET /requests", list_requests)
   router.change("POST /requests", add_request)
+  router.change("POST /trades", offer_trade)
   router.change("POST /requests/:id/approve", approve)
   router.change("POST /requests/:id/decline", decline)
   router.change("POST /requests/:id/withdraw", withdraw)
@@ -25,21 +27,30 @@ type Status = pending | approved | declined | withdrawn
 Status is Json
 Status is Row
 
-data Request is Row { id: Int, worker_id: Int, shift_id: Int?, status: Status, columns: MoveRow }
+data Request is Row {
+  id: Int,
+  worker_id: Int,
+  shift_id: Int?,
+  partner_id: Int?,
+  partner_shift_id: Int?,
+  status: Status,
+  columns: MoveRow,
+}
 
 data RequestView is Json {
   id: Int,
   worker_id: Int,
   shift_id: Int?,
+  partner_id: Int?,
   status: Status,
   before: Hours?,
   after: Hours?,
 }
 
 fn Request.view(self) -> RequestView {
-  Request { id, worker_id, shift_id, status, columns } = self
+  Request { id, worker_id, shift_id, partner_id, status, columns, .. } = self
   Move { before, after } = columns.move()
-  RequestView { id, worker_id, shift_id, status, before, after }
+  RequestView { id, worker_id, shift_id, partner_id, status, before, after }
 }
 
 data Filter is http.Query { status: Status? = none }
@@ -59,15 +70,24 @@ fn shift_of(edit tx: Tx, worker_id: Int, id: Int) -> Shift {
   shift
 }
 
-fn save(edit tx: Tx, worker: Crew, shift: Shift?, after: Hours?) -> Created<Added> {
+fn save(
+  edit tx: Tx,
+  worker: Crew,
+  shift: Shift?,
+  after: Hours?,
+  partner_id: Int? = none,
+  partner_shift_id: Int? = none,
+) -> Created<Added> {
   schedule.check_move(edit tx, worker.id, shift, after)
   columns = Move { before: shift.map(each => each.hours()), after }.row()
   id = row.required(tx.execute_one<Int>("""
     insert into {access.own_requests(worker)} (
-      worker_id, shift_id, old_branch_id, old_starts_at, old_ends_at,
+      worker_id, shift_id, partner_id, partner_shift_id,
+      old_branch_id, old_starts_at, old_ends_at,
       new_branch_id, new_starts_at, new_ends_at)
     values (
-      {worker.id}, {shift?.id}, {columns.old_branch_id}, {columns.old_starts_at}, {columns.old_ends_at},
+      {worker.id}, {shift?.id}, {partner_id}, {partner_shift_id},
+      {columns.old_branch_id}, {columns.old_starts_at}, {columns.old_ends_at},
       {columns.new_branch_id}, {columns.new_starts_at}, {columns.new_ends_at})
     returning id
     """))
@@ -85,6 +105,31 @@ fn add_request(worker: Crew, edit tx: Tx, new: NewRequest) -> Created<Added> {
   if new.hours is some(hours) { branches.check_exists(edit tx, hours.branch_id) }
   shift: Shift? = if new.shift_id is some(id) { shift_of(edit tx, worker.id, id) } else { none }
   save(edit tx, worker, shift, new.hours)
+}
+
+// With no `partner_shift_id`, the shift is given away for nothing in return.
+data NewTrade is Json { shift_id: Int, partner_id: Int, partner_shift_id: Int? }
+
+fn offer_trade(worker: Crew, edit tx: Tx, new: NewTrade) -> Created<Added> {
+  if new.partner_id == worker.id { fail error.bad_request("A trade is with someone else.") }
+  access.check_is_crew(edit tx, new.partner_id)
+
+  given = shift_of(edit tx, worker.id, new.shift_id)
+  taken: Shift? = if new.partner_shift_id is some(id) {
+    shift_of(edit tx, new.partner_id, id)
+  } else {
+    none
+  }
+
+  schedule.check_move(edit tx, new.partner_id, taken, given.hours())
+  save(
+    edit tx,
+    worker,
+    given,
+    taken.map(each => each.hours()),
+    new.partner_id,
+    new.partner_shift_id,
+  )
 }
 
 // Ends a pending request, and returns it. The caller has yet to check that the member may do so.
@@ -113,7 +158,13 @@ fn unchanged_shift(edit tx: Tx, id: Int?, hours: Hours?) -> Shift? {
 fn approve(member: Member, edit tx: Tx, id: Int) {
   request = end_request(edit tx, member, id, :approved)
   move = request.columns.move()
-  access.check_runs(edit tx, member.id, move.branch_ids())
+  if request.partner_id is some(partner_id) {
+    if partner_id != member.id { fail error.forbidden() }
+    theirs = unchanged_shift(edit tx, request.partner_shift_id, move.after)
+    schedule.grant(edit tx, member, id, partner_id, theirs, move.before)
+  } else {
+    access.check_runs(edit tx, member.id, move.branch_ids())
+  }
 
   shift = unchanged_shift(edit tx, request.shift_id, move.before)
   schedule.grant(edit tx, member, id, request.worker_id, shift, move.after)

@@ -1,7 +1,7 @@
 import keys { KeyChecks }
 import tasks
 import server/scenarios
-import ./scene { ask, fake_keys, go_to, hours_json, is_refused, publish, with_chain }
+import ./scene { ask, fake_keys, go_to, hours_json, is_refused, offer, publish, with_chain }
 
 with scenarios
 with Keys, KeyChecks = fake_keys()
@@ -78,5 +78,50 @@ test "the database refuses to call a change the worker's without their approved 
       insert into shift_change (worker_id, shift_id, initiator, made_by, made_at, request_id)
       values ({chain.ann.id}, 1, 'worker', {chain.max.id}, now(), {request_id})
       """)
+  })
+}
+
+test "a swap takes effect when the partner agrees, and is both workers' doing" {
+  with_chain(chain => {
+    anns = publish(chain.max, chain.north, chain.ann, "05 09:00", "05 17:00")
+    bos = publish(chain.max, chain.south, chain.bo, "05 12:00", "05 20:00")
+    id = offer(chain.ann, anns, chain.bo, bos).int_at("id")
+
+    approvers = [chain.ann, chain.max, chain.bo]
+    expect approvers.map(each => each.client.post("/requests/{id}/approve", "").status())
+      == [403, 403, 204]
+
+    for (worker, branch) in [(chain.ann, chain.south), (chain.bo, chain.north)] {
+      change = worker.client.get("/changes")
+      expect change.text_at("items.0.initiator") == "worker"
+      expect change.int_at("items.0.after.branch_id") == branch
+    }
+  })
+}
+
+test "a trade that can't be completed changes nothing" {
+  with_chain(chain => {
+    anns = publish(chain.max, chain.north, chain.ann, "05 09:00", "05 17:00")
+    bos = publish(chain.max, chain.north, chain.bo, "06 09:00", "06 17:00")
+    expect offer(chain.ann, anns, chain.ann, none).status() == 400
+    expect offer(chain.ann, anns, chain.max, none).status() == 404
+    expect offer(chain.ann, bos, chain.bo, none).status() == 404
+
+    id = offer(chain.ann, anns, chain.bo, bos).int_at("id")
+    _ = publish(chain.max, chain.south, chain.ann, "06 16:00", "06 20:00")
+    expect chain.bo.client.post("/requests/{id}/approve", "").text_at("code") == "overlap"
+    expect chain.bo.client.get("/changes").int_at("items.size") == 1
+  })
+}
+
+test "a shift that's offered to two people goes to only one" {
+  with_chain(chain => {
+    shift = publish(chain.max, chain.north, chain.ann, "05 09:00", "05 17:00")
+    partners = [chain.bo, scene.add_person("cy", "crew")]
+    ids = partners.map(partner => offer(chain.ann, shift, partner, none).int_at("id"))
+    statuses =
+      tasks.map_index(2, i => partners[i].client.post("/requests/{ids[i]}/approve", "").status())
+    expect statuses.sorted() == [204, 409]
+    expect chain.ann.client.get("/weeks/2027-03-01/shifts").int_at("items.size") == 1
   })
 }

@@ -104,6 +104,11 @@ pub fn ask(worker: Person, shift_id: Int?, hours: Str?) -> Reply {
   )
 }
 
+pub fn offer(worker: Person, shift_id: Int, partner: Person, partner_shift_id: Int?) -> Reply {
+  body = json.object().put("shift_id", shift_id).put("partner_id", partner.id)
+  worker.client.post("/trades", body.put("partner_shift_id", partner_shift_id).finish())
+}
+
 // Whether one of the database's own rules stops a write that no route would send.
 pub fn is_refused(statement: Sql) -> Bool {
   with db.Pool = db.new_pool(), db.Db = test_db.of_scene() {
