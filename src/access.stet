@@ -77,6 +77,15 @@ pub Manager is verbs.Caller<Text> {
   }
 }
 
+pub check Payroll { pub id: Int }
+
+pub Payroll is verbs.Caller<Text> {
+  checks = ["payroll"]
+  fn admit(take by: SignedIn<Text>, _given: (), edit _tx: verbs.NoDatabase) -> Payroll {
+    Payroll { id: id_in_role(by, :payroll) }
+  }
+}
+
 // ## Accounts and branches
 
 pub type Accounts {}
@@ -153,6 +162,10 @@ Changes is tables.Shared { name = "shift_change" }
 pub fn shifts_to_change() -> sql.Writable<Shifts, sql.Everyone> { Shifts.rows() }
 pub fn changes_to_record() -> sql.Writable<Changes, sql.Everyone> { Changes.rows() }
 
+pub fn has_any_change(edit tx: Tx) -> Bool {
+  tx.one<Int>("select id from {Changes.rows()} limit 1") is not none
+}
+
 pub fn own_changes(worker: Crew) -> sql.Writable<Changes, sql.Everyone> {
   Changes.rows().where("worker_id = {worker.id}")
 }
@@ -197,4 +210,39 @@ pub fn requests_of(member: Member) -> sql.Writable<Requests, sql.Everyone> {
     }
     :payroll | :admin => fail error.forbidden()
   }
+}
+
+// ## Hours and pay
+
+pub type Stretches {}
+
+Stretches is tables.Shared {
+  name = "stretch"
+  fixed = ["worker_id", "branch_id", "starts_at"]
+}
+
+pub fn own_stretches(worker: Crew) -> sql.Writable<Stretches, sql.Everyone> {
+  Stretches.rows().restrict_to("worker_id = {worker.id}")
+}
+
+pub type Policies {}
+Policies is tables.Shared { name = "policy" }
+
+pub fn policies() -> sql.Rows<Policies> { Policies.rows().read_only() }
+
+pub fn policies_for_admin(_: Staff<Text>) -> sql.Writable<Policies, sql.Everyone> {
+  Policies.rows()
+}
+
+pub type Wages {}
+Wages is tables.Shared { name = "wage" }
+
+pub fn wages_for_payroll(_: Payroll) -> sql.Writable<Wages, sql.Everyone> { Wages.rows() }
+
+// The first wage has no first day, so that there's a wage for any minute that can be worked.
+pub fn starting_wage(_: Staff<Text>, worker_id: Int, hourly_cents: Int) -> sql.Statement {
+  """
+    insert into {Wages.rows()} (worker_id, from_day, hourly_cents)
+    values ({worker_id}, '0001-01-01', {hourly_cents})
+    """
 }

@@ -1,4 +1,5 @@
 // The admin adds accounts, and hands out their tokens.
+import error
 import json { Json }
 import sql { Row }
 import server/auth
@@ -8,6 +9,7 @@ import server/owned
 import server/row
 import server/verbs { Verbs }
 import ./access { Colleague, Member, Role }
+import ./pay { HourlyCents }
 
 pub fn add_routes(edit router: http.Router<Text>) {
   router.read("GET /accounts", list_accounts)
@@ -20,14 +22,20 @@ pub fn add_routes(edit router: http.Router<Text>) {
 
 type Name = Text where 1 <= it.char_count() <= 100
 
-data NewAccount is Json { name: Name, role: Role }
+data NewAccount is Json { name: Name, role: Role, hourly_cents: HourlyCents? }
 data Added is Json, Row { id: Int }
 
 fn add_account(admin: Staff<Text>, edit tx: Tx, new: NewAccount) -> Created<Added> {
-  Created(row.required(tx.execute_one<Added>("""
+  if (new.role == :crew) != (new.hourly_cents is not none) {
+    fail error.bad_request("The crew need an hourly_cents, and other roles have none.")
+  }
+
+  added = row.required(tx.execute_one<Added>("""
     insert into {access.accounts_for_admin(admin)} (name, role) values ({new.name}, {new.role})
     returning *
-    """)))
+    """))
+  if new.hourly_cents is some(cents) { tx.execute(access.starting_wage(admin, added.id, cents)) }
+  Created(added)
 }
 
 // The account's last token stops working. `must_change` fails with 404 if no row matches.

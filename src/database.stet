@@ -148,5 +148,30 @@ pub Migrations is db.Schema {
             and new.worker_id in (worker_id, partner_id))
         """,
     ),
+    db.step(
+      "create_stretch",
+      """
+        create table stretch (
+          id bigserial primary key,
+          worker_id bigint not null references account,
+          branch_id bigint not null references branch,
+          starts_at timestamptz not null,
+          ends_at timestamptz check (ends_at >= starts_at),
+          constraint one_stretch_at_a_time exclude using gist (
+            int8range(worker_id, worker_id, '[]') with &&, tstzrange(starts_at, ends_at) with &&));
+        create index on stretch (worker_id, ends_at)
+        """,
+    ),
+    db.step(
+      "create_terms",
+      """
+        create table policy (from_day date primary key, terms jsonb not null);
+        create table wage (
+          worker_id bigint not null references account,
+          from_day date not null,
+          hourly_cents integer not null check (hourly_cents between 1 and 1000000),
+          primary key (worker_id, from_day))
+        """,
+    ),
   ]
 }

@@ -17,6 +17,8 @@ import ./changes
 import ./database
 import ./requests
 import ./shifts
+import ./terms
+import ./timeclock
 
 fn add_routes(edit router: http.Router<Text>) {
   accounts.add_routes(edit router)
@@ -24,6 +26,8 @@ fn add_routes(edit router: http.Router<Text>) {
   shifts.add_routes(edit router)
   changes.add_routes(edit router)
   requests.add_routes(edit router)
+  timeclock.add_routes(edit router)
+  terms.add_routes(edit router)
   router.health("/healthz", () => true)
 }
 

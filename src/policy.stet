@@ -36,9 +36,9 @@ pub data Policy {
   break_minutes: ToleratedMinutes,  // A worker may clock out for this long during a shift.
 }
 
-pub Policy is Json
+pub Policy is Json { is_saved = true }
 
-// In force until the admin sets another.
+// In force until the admin sets another. Changing these figures would reprice the past.
 pub fn standard() -> Policy {
   Policy {
     tiers: [

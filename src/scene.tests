@@ -29,10 +29,11 @@ pub fn admin() -> TestClient { with_token("admin", admin_token) }
 
 pub data Person { id: Int, client: TestClient }
 
+// The crew earn $12 an hour.
 pub fn add_person(name: Str, role: Str) -> Person {
-  id = admin()
-    .post("/accounts", json.object().put("name", name).put("role", role).finish())
-    .int_at("id")
+  wage: Int? = if role == "crew" { 1200 } else { none }
+  body = json.object().put("name", name).put("role", role).put("hourly_cents", wage).finish()
+  id = admin().post("/accounts", body).int_at("id")
   Person { id, client: with_token(name, admin().post("/accounts/{id}/token", "").text_at("token")) }
 }
 
@@ -109,11 +110,15 @@ pub fn offer(worker: Person, shift_id: Int, partner: Person, partner_shift_id: I
   worker.client.post("/trades", body.put("partner_shift_id", partner_shift_id).finish())
 }
 
+pub fn punch_in(worker: Person, branch_id: Int) -> Reply {
+  worker.client.post("/clock/in", json.object().put("branch_id", branch_id).finish())
+}
+
 // Whether one of the database's own rules stops a write that no route would send.
 pub fn is_refused(statement: Sql) -> Bool {
   with db.Pool = db.new_pool(), db.Db = test_db.of_scene() {
     _ = db.execute(db.unchecked(statement)) catch e {
-      expect e.cause is :rejected | :constraint(_)
+      expect e.cause is :rejected | :constraint(_) | :duplicate(_)
       return true
     }
   }
