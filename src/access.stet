@@ -246,3 +246,28 @@ pub fn starting_wage(_: Staff<Text>, worker_id: Int, hourly_cents: Int) -> sql.S
     values ({worker_id}, '0001-01-01', {hourly_cents})
     """
 }
+
+// Crew members whose pay the caller may see. Anything that pay is worked out from is read through
+// one.
+pub check PayScope { pub worker_ids: List<Int> }
+
+pub fn pay_of(edit tx: Tx, member: Member, worker_id: Int) -> PayScope {
+  claim if succeeds { result.worker_ids == [worker_id] }
+  claim if succeeds { member.role == :payroll or member.id == worker_id }
+
+  if member.role != :payroll and member.id != worker_id { fail error.forbidden() }
+  check_is_crew(edit tx, worker_id)
+  PayScope { worker_ids: [worker_id] }
+}
+
+pub fn PayScope.changes(self) -> sql.Rows<Changes> {
+  Changes.rows().where("worker_id = any({@worker_ids})").read_only()
+}
+
+pub fn PayScope.stretches(self) -> sql.Rows<Stretches> {
+  Stretches.rows().where("worker_id = any({@worker_ids})").read_only()
+}
+
+pub fn PayScope.wages(self) -> sql.Rows<Wages> {
+  Wages.rows().where("worker_id = any({@worker_ids})").read_only()
+}

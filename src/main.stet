@@ -17,6 +17,7 @@ import ./changes
 import ./database
 import ./requests
 import ./shifts
+import ./statements
 import ./terms
 import ./timeclock
 
@@ -28,6 +29,7 @@ fn add_routes(edit router: http.Router<Text>) {
   requests.add_routes(edit router)
   timeclock.add_routes(edit router)
   terms.add_routes(edit router)
+  statements.add_routes(edit router)
   router.health("/healthz", () => true)
 }
 

@@ -9,6 +9,7 @@ import server/scenarios { Reply, TestClient, as_user, move_clock }
 import server/test_db
 import ./database
 import ./main
+import ./pay { Pay }
 
 const admin_token: Str = "the admin's token for tests"
 
@@ -112,6 +113,24 @@ pub fn offer(worker: Person, shift_id: Int, partner: Person, partner_shift_id: I
 
 pub fn punch_in(worker: Person, branch_id: Int) -> Reply {
   worker.client.post("/clock/in", json.object().put("branch_id", branch_id).finish())
+}
+
+// Moves the clock through a stretch. Clocking out rounds up, so that's done just before the end.
+pub fn work(workers: [Person], branch_id: Int, start: Str, end: Str) {
+  go_to(start)
+  for worker in workers { expect punch_in(worker, branch_id).status() == 201 }
+  go_to(end)
+  move_clock(-30s)
+  for worker in workers { expect worker.client.post("/clock/out", "").status() == 200 }
+  go_to(end)
+}
+
+pub fn statement(worker: Person, monday: Str) -> Reply {
+  worker.client.get("/weeks/2027-03-{monday}/workers/{worker.id}")
+}
+
+pub fn earned(worker: Person, monday: Str) -> Pay {
+  json.decode<Pay>(statement(worker, monday).json_at("earned"))
 }
 
 // Whether one of the database's own rules stops a write that no route would send.

@@ -1,0 +1,69 @@
+// What a worker has earned in a week, and why.
+import json { Json }
+import time { Date }
+import server/db { Tx }
+import server/http
+import server/verbs { Verbs }
+import ./access { Member }
+import ./calendar
+import ./pay { PaidDifference, Pay }
+import ./policy { Kind }
+import ./promise { Initiator }
+import ./timesheets
+import ./verdict { Cause }
+
+pub fn add_routes(edit router: http.Router<Text>) {
+  router.query("GET /weeks/:monday/workers/:id", show_statement)
+}
+
+// A branch is null where the worker was off.
+pub data DifferenceView {
+  worker_id: Int,
+  starts_at: Moment,
+  ends_at: Moment,
+  minutes: Int,
+  kind: Kind,
+  cause: Cause,
+  initiator: Initiator?,
+  posted_branch_id: Int?,
+  promised_branch_id: Int?,
+  scheduled_branch_id: Int?,
+  worked_branch_id: Int?,
+  notice_days: Int?,
+  premium_percent: Int,
+  hourly_cents: Int,
+}
+
+pub DifferenceView is Json { writes_null = true }
+
+pub fn view_of(worker_id: Int, paid: PaidDifference) -> DifferenceView {
+  difference = paid.difference
+  DifferenceView {
+    worker_id,
+    starts_at: calendar.moment_of(difference.span.start),
+    ends_at: calendar.moment_of(difference.span.end),
+    minutes: difference.span.minutes(),
+    kind: difference.verdict.kind,
+    cause: difference.verdict.cause,
+    initiator: difference.verdict.cause.initiator,
+    posted_branch_id: difference.places.posted.branch_id(),
+    promised_branch_id: difference.places.promised.branch_id(),
+    scheduled_branch_id: difference.places.scheduled.branch_id(),
+    worked_branch_id: difference.places.actual.branch_id(),
+    notice_days: difference.verdict.notice_days,
+    premium_percent: difference.verdict.percent,
+    hourly_cents: paid.hourly_cents,
+  }
+}
+
+data Statement is Json { earned: Pay, differences: List<DifferenceView> }
+
+fn show_statement(member: Member, edit tx: Tx, monday: Date, id: Int) -> Statement {
+  scope = access.pay_of(edit tx, member, id)
+  sheet = timesheets.load(edit tx, scope, calendar.chain().week_named(monday))[0]
+  reckoning = sheet.reckon()
+  Statement {
+    earned: reckoning.pay,
+    differences: reckoning.differences.map(each => view_of(id, each)),
+  }
+}

@@ -1,0 +1,86 @@
+import keys { KeyChecks }
+import server/scenarios { start, kill }
+import ./scene {
+  Chain, Person, ask, earned, fake_keys, go_to, hours_json, offer, publish, statement, with_chain,
+  work,
+}
+
+with scenarios
+with Keys, KeyChecks = fake_keys()
+
+fn pay_of(worked_minutes: Int, wage_cents: Int, premium_cents: Int) -> Pay {
+  Pay { worked_minutes, wage_cents, premium_cents }
+}
+
+test "deleting a shift and creating it again pays the same as editing it" {
+  with_chain(chain => {
+    anns = publish(chain.max, chain.north, chain.ann, "22 09:00", "22 17:00")
+    bos = publish(chain.max, chain.north, chain.bo, "22 09:00", "22 17:00")
+
+    go_to(each("12 09:00", "21 09:00"))
+    expect chain.max.client.delete("/shifts/{bos}").status() == 204
+    go_to("21 10:00")
+    _ = publish(chain.sue, chain.south, chain.bo, "22 11:00", "22 19:00")
+    _ = chain.max.client.put("/shifts/{anns}", hours_json(chain.south, "22 11:00", "22 19:00"))
+
+    // Two hours are cut at 100%, and six moved and two added at 50%.
+    work([chain.ann, chain.bo], chain.south, "22 11:00", "22 19:00")
+    for worker in [chain.ann, chain.bo] {
+      expect earned(worker, "22") == pay_of(480, 9600, 2400 + 4800)
+    }
+  })
+}
+
+test "a request or a trade earns no premium, and an accepted change keeps its own" {
+  with_chain(chain => {
+    monday = publish(chain.max, chain.north, chain.ann, "22 09:00", "22 17:00")
+    tuesday = publish(chain.max, chain.north, chain.ann, "23 09:00", "23 17:00")
+
+    go_to("21 09:00")
+    request = ask(chain.ann, monday, hours_json(chain.north, "22 09:00", "22 13:00")).int_at("id")
+    _ = chain.max.client.post("/requests/{request}/approve", "")
+    _ = chain.bo.client.post(
+      "/requests/{offer(chain.ann, tuesday, chain.bo, none).int_at("id")}/approve",
+      "",
+    )
+    for worker in [chain.ann, chain.bo] {
+      expect earned(worker, "22").premium_cents == 0
+      expect statement(worker, "22").text_at("differences.0.initiator") == "worker"
+    }
+
+    _ = publish(chain.max, chain.north, chain.bo, "24 09:00", "24 13:00")
+    change = chain.bo.client.get("/changes").int_at("items.0.id")
+    expect chain.bo.client.post("/changes/{change}/accept", "").status() == 204
+    expect earned(chain.bo, "22").premium_cents == 4 * 300
+  })
+}
+
+test "work with no schedule is paid, each minute in its own week and at its day's wage" {
+  with_chain(chain => {
+    _ = chain.pat.client.put("/workers/{chain.ann.id}/wage/2027-03-08", `{"hourly_cents":1800}`)
+    work([chain.ann], chain.north, "07 22:00", "08 01:00")
+    expect earned(chain.ann, "01") == pay_of(120, 2400, 0)
+    expect earned(chain.ann, "08") == pay_of(60, 1800, 0)
+    expect statement(chain.ann, "08").text_at("differences.0.cause") == "unexplained"
+  })
+}
+
+test "a stretch that's still open is paid up to now, and outlasts a crash" {
+  with_chain(chain => {
+    go_to("02 09:00")
+    _ = scene.punch_in(chain.ann, chain.north)
+    kill()
+    start([])
+    go_to("02 10:30")
+    expect earned(chain.ann, "01") == pay_of(90, 1800, 0)
+  })
+}
+
+test "only payroll and the worker see a statement" {
+  with_chain(chain => {
+    readers = [chain.ann.client, chain.pat.client, chain.bo.client, chain.max.client, scene.admin()]
+    expect readers.map(each => each.get("/weeks/2027-03-01/workers/{chain.ann.id}").status())
+      == [200, 200, 403, 403, 403]
+    expect chain.max.client.get("/weeks/2027-03-01/workers/{chain.max.id}").status() == 404
+  })
+}

@@ -1,0 +1,90 @@
+// Reads all that bears on some workers' week, and hands it to the rules.
+import sql { Row }
+import time { Date, DayNumber }
+import server/db { Tx }
+import ./access { PayScope }
+import ./calendar { Calendar, Week }
+import ./changes { ChangeRow }
+import ./differences { Day, History }
+import ./pay { HourlyCents, PaidDay, Reckoning }
+import ./promise { Change }
+import ./span
+import ./terms
+import ./timeclock { Stretch }
+
+pub data Timesheet { worker_id: Int, week: Week, days: List<PaidDay>, history: History }
+
+pub fn Timesheet.reckon(self) -> Reckoning { pay.reckon(@history, @days, @week.span) }
+
+// A shift that reaches into the week may be created again up to a night away, and be as long.
+const margin = Duration.from_seconds(60 * (2 * span.longest_shift + span.night_minutes))
+
+data Wage is Row { worker_id: Int, from_day: Date, hourly_cents: HourlyCents }
+
+fn wage_on(wages: [Wage], day: DayNumber) -> HourlyCents {
+  wages.last_where(wage => wage.from_day.day_number() <= day)?.hourly_cents
+    else panic("the crew are hired with a wage that has no first day")
+}
+
+fn change_of(row: ChangeRow, chain: Calendar) -> Change {
+  move = row.columns.move()
+  Change {
+    before: move.before.map(hours => hours.slot()),
+    after: move.after.map(hours => hours.slot()),
+    by: row.initiator,
+    made_on: chain.day_of(row.made_at),
+    accepted_on: row.accepted_at.map(moment => chain.day_of(moment)),
+  }
+}
+
+fn days_of(edit tx: Tx, week: Week, chain: Calendar) -> List<Day> {
+  var days = List<Day>()
+  for number in week.monday.day_number()..week.monday.day_number() + 7 {
+    days.push(Day {
+      number,
+      span: chain.span_of_days(number, 1),
+      policy: terms.policy_on(edit tx, number),
+    })
+  }
+
+  days
+}
+
+// One for each worker in the scope, in its order.
+pub fn load(edit tx: Tx, scope: PayScope, week: Week) -> List<Timesheet> {
+  chain = calendar.chain()
+  now = calendar.minute_of(Clock.now())
+  first = calendar.moment_of(week.span.start) - margin
+  last = calendar.moment_of(week.span.end) + margin
+
+  days = days_of(edit tx, week, chain)
+  wages =
+    tx.all<Wage>("select * from {scope.wages()} order by from_day").group_by(row => row.worker_id)
+  changed = tx.all<ChangeRow>("""
+    select * from {scope.changes()}
+    where old_starts_at between {first} and {last} or new_starts_at between {first} and {last}
+    order by id
+    """)
+    .group_by(row => row.worker_id)
+  clocked = tx.all<Stretch>("""
+    select * from {scope.stretches()}
+    where (ends_at is null or ends_at > {first}) and starts_at < {last} order by starts_at, id
+    """)
+    .group_by(row => row.worker_id)
+
+  scope.worker_ids.map(worker_id => {
+    history = History {
+      changes: rows_of(changed, worker_id).map(row => change_of(row, chain)),
+      worked: rows_of(clocked, worker_id).map(stretch => stretch.slot(now)),
+      now,
+    }
+
+    paid_days =
+      days.map(day => PaidDay { day, hourly_cents: wage_on(rows_of(wages, worker_id), day.number) })
+    Timesheet { worker_id, week, days: paid_days, history }
+  })
+}
+
+fn rows_of<T>(by_worker: Map<Int, List<T>>, worker_id: Int) -> [T] {
+  if by_worker.get(worker_id) is some(rows) { rows } else { [] }
+}
