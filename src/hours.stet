@@ -12,6 +12,14 @@ pub fn Hours.slot(self) -> Slot {
   Slot { branch_id: @branch_id, span: calendar.span_of(@starts_at, @ends_at) }
 }
 
+pub fn of_slot(slot: Slot) -> Hours {
+  Hours {
+    branch_id: slot.branch_id,
+    starts_at: calendar.moment_of(slot.span.start),
+    ends_at: calendar.moment_of(slot.span.end),
+  }
+}
+
 // Fails unless the times are fit for a shift.
 pub fn Hours.check_times(self) { _ = calendar.checked_span(@starts_at, @ends_at) }
 

@@ -6,10 +6,13 @@ import server/http
 import server/verbs { Verbs }
 import ./access { Member }
 import ./calendar
+import ./hours { Hours }
+import ./matching
 import ./pay { PaidDifference, Pay }
 import ./policy { Kind }
 import ./promise { Initiator }
-import ./timesheets
+import ./timeclock { Stretch }
+import ./timesheets { Timesheet }
 import ./verdict { Cause }
 
 pub fn add_routes(edit router: http.Router<Text>) {
@@ -56,7 +59,25 @@ pub fn view_of(worker_id: Int, paid: PaidDifference) -> DifferenceView {
   }
 }
 
-data Statement is Json { earned: Pay, differences: List<DifferenceView> }
+data Match { promised: Hours, worked: List<Stretch> }
+data Matches { shifts: List<Match>, unpromised: List<Stretch> }
+
+fn matches_in(sheet: Timesheet) -> Matches {
+  promised = matching.promised_shifts(sheet.history, sheet.days.map(paid => paid.day))
+  var shifts = promised.map(shift => Match { promised: hours.of_slot(shift), worked: [] })
+  var unpromised = List<Stretch>()
+  for stretch in sheet.stretches {
+    found = matching.shifts_for(stretch.slot(sheet.history.now).span, promised)
+    if found.is_empty() { unpromised.push(stretch) }
+    for at, shift in promised {
+      if found.has(shift) { shifts[at].worked.push(stretch) }
+    }
+  }
+
+  Matches { shifts, unpromised }
+}
+
+data Statement is Json { earned: Pay, matches: Matches, differences: List<DifferenceView> }
 
 fn show_statement(member: Member, edit tx: Tx, monday: Date, id: Int) -> Statement {
   scope = access.pay_of(edit tx, member, id)
@@ -64,6 +85,7 @@ fn show_statement(member: Member, edit tx: Tx, monday: Date, id: Int) -> Stateme
   reckoning = sheet.reckon()
   Statement {
     earned: reckoning.pay,
+    matches: matches_in(sheet),
     differences: reckoning.differences.map(each => view_of(id, each)),
   }
 }

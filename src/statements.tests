@@ -84,3 +84,24 @@ test "only payroll and the worker see a statement" {
     expect chain.max.client.get("/weeks/2027-03-01/workers/{chain.max.id}").status() == 404
   })
 }
+
+test "stretches are matched to a promised shift that was split between branches" {
+  with_chain(chain => {
+    shift = publish(chain.max, chain.north, chain.ann, "22 09:00", "22 17:00")
+    go_to("19 09:00")
+    _ = chain.max.client.delete("/shifts/{shift}")
+    _ = publish(chain.max, chain.north, chain.ann, "22 09:00", "22 12:00")
+    _ = publish(chain.sue, chain.south, chain.ann, "22 18:00", "22 22:00")
+    work([chain.ann], chain.north, "22 09:00", "22 12:00")
+    work([chain.ann], chain.south, "22 18:00", "22 22:00")
+    work([chain.ann], chain.south, "24 09:00", "24 10:00")
+
+    shown = statement(chain.ann, "22")
+    expect shown.int_at("matches.shifts.size") == 1
+    expect shown.text_at("matches.shifts.0.promised.ends_at") == "2027-03-22T17:00:00.000Z"
+    expect shown.int_at("matches.shifts.0.worked.size") == 2
+    expect shown.int_at("matches.shifts.0.worked.1.branch_id") == chain.south
+    expect shown.text_at("matches.unpromised.0.starts_at") == "2027-03-24T09:00:00.000Z"
+    expect earned(chain.ann, "22") == pay_of(480, 9600, 5 * 600 + 4 * 300)
+  })
+}

@@ -8,11 +8,17 @@ import ./changes { ChangeRow }
 import ./differences { Day, History }
 import ./pay { HourlyCents, PaidDay, Reckoning }
 import ./promise { Change }
-import ./span
+import ./span { Span }
 import ./terms
 import ./timeclock { Stretch }
 
-pub data Timesheet { worker_id: Int, week: Week, days: List<PaidDay>, history: History }
+pub data Timesheet {
+  worker_id: Int,
+  week: Week,
+  days: List<PaidDay>,
+  history: History,
+  stretches: List<Stretch>,
+}
 
 pub fn Timesheet.reckon(self) -> Reckoning { pay.reckon(@history, @days, @week.span) }
 
@@ -50,6 +56,11 @@ fn days_of(edit tx: Tx, week: Week, chain: Calendar) -> List<Day> {
   days
 }
 
+// A stretch that has just begun has no minutes yet, but belongs to its week too.
+fn reaches(stretch: Span, week: Week) -> Bool {
+  week.span.has(stretch.start) or week.span.shared_minutes(stretch) > 0
+}
+
 // One for each worker in the scope, in its order.
 pub fn load(edit tx: Tx, scope: PayScope, week: Week) -> List<Timesheet> {
   chain = calendar.chain()
@@ -81,7 +92,8 @@ pub fn load(edit tx: Tx, scope: PayScope, week: Week) -> List<Timesheet> {
 
     paid_days =
       days.map(day => PaidDay { day, hourly_cents: wage_on(rows_of(wages, worker_id), day.number) })
-    Timesheet { worker_id, week, days: paid_days, history }
+    stretches = rows_of(clocked, worker_id).filter(each => reaches(each.slot(now).span, week))
+    Timesheet { worker_id, week, days: paid_days, history, stretches }
   })
 }
 
