@@ -247,6 +247,13 @@ pub fn starting_wage(_: Staff<Text>, worker_id: Int, hourly_cents: Int) -> sql.S
     """
 }
 
+pub type Settlements {}
+Settlements is tables.Shared { name = "settlement" }
+
+pub fn settlements_for_payroll(_: Payroll) -> sql.Writable<Settlements, sql.Everyone> {
+  Settlements.rows()
+}
+
 // Crew members whose pay the caller may see. Anything that pay is worked out from is read through
 // one.
 pub check PayScope { pub worker_ids: List<Int> }
@@ -258,6 +265,22 @@ pub fn pay_of(edit tx: Tx, member: Member, worker_id: Int) -> PayScope {
   if member.role != :payroll and member.id != worker_id { fail error.forbidden() }
   check_is_crew(edit tx, worker_id)
   PayScope { worker_ids: [worker_id] }
+}
+
+pub fn pay_for_payroll(edit tx: Tx, payroll: Payroll, worker_id: Int) -> PayScope {
+  pay_of(edit tx, Member { id: payroll.id, role: :payroll }, worker_id)
+}
+
+// The next batch of the chain's crew, in order of id.
+pub fn crew_after(edit tx: Tx, _: Payroll, after_id: Int) -> PayScope {
+  worker_ids = tx.all<Int>("""
+    select id from {colleagues()} where role = {Role.crew} and id > {after_id} order by id limit 200
+    """)
+  PayScope { worker_ids }
+}
+
+pub fn PayScope.settlements(self) -> sql.Rows<Settlements> {
+  Settlements.rows().where("worker_id = any({@worker_ids})").read_only()
 }
 
 pub fn PayScope.changes(self) -> sql.Rows<Changes> {

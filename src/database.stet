@@ -173,5 +173,22 @@ pub Migrations is db.Schema {
           primary key (worker_id, from_day))
         """,
     ),
+    db.step(
+      "create_settlement",
+      """
+        create table settlement (
+          id bigserial primary key,
+          worker_id bigint not null references account,
+          starts_at timestamptz not null,
+          ends_at timestamptz not null check (ends_at > starts_at),
+          scheduled_branch_id bigint references branch,
+          worked_branch_id bigint references branch,
+          initiator text not null,
+          note text not null,
+          settled_by bigint not null references account,
+          settled_at timestamptz not null default now());
+        create index on settlement (worker_id, starts_at)
+        """,
+    ),
   ]
 }

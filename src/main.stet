@@ -16,6 +16,7 @@ import ./calendar { Calendar }
 import ./changes
 import ./database
 import ./requests
+import ./settlements
 import ./shifts
 import ./statements
 import ./terms
@@ -30,6 +31,7 @@ fn add_routes(edit router: http.Router<Text>) {
   timeclock.add_routes(edit router)
   terms.add_routes(edit router)
   statements.add_routes(edit router)
+  settlements.add_routes(edit router)
   router.health("/healthz", () => true)
 }
 

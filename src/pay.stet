@@ -16,6 +16,10 @@ pub Pay is Row
 
 pub data Reckoning { pay: Pay, differences: List<PaidDifference> }
 
+pub fn Reckoning.unexplained(self) -> List<PaidDifference> {
+  @differences.filter(paid => paid.difference.verdict.cause == :unexplained)
+}
+
 // Whether the days fill the span, in order, with no gap or overlap.
 fn fills(days: [PaidDay], week: Span) -> Bool {
   not days.is_empty()

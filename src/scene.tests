@@ -133,6 +133,15 @@ pub fn earned(worker: Person, monday: Str) -> Pay {
   json.decode<Pay>(statement(worker, monday).json_at("earned"))
 }
 
+pub fn unexplained(chain: Chain, monday: Str) -> Reply {
+  chain.pat.client.get("/weeks/2027-03-{monday}/unexplained")
+}
+
+pub fn rule_on(payroll: Person, worker: Person, start: Str, end: Str, initiator: Str) -> Reply {
+  body = times(start, end).put("initiator", initiator).put("note", "asked both").finish()
+  payroll.client.post("/workers/{worker.id}/settlements", body)
+}
+
 // Whether one of the database's own rules stops a write that no route would send.
 pub fn is_refused(statement: Sql) -> Bool {
   with db.Pool = db.new_pool(), db.Db = test_db.of_scene() {

@@ -62,6 +62,10 @@ pub fn Place.branch_id(self) -> Int? {
   }
 }
 
+pub fn place_of(branch_id: Int?) -> Place {
+  if branch_id is some(id) { :at(id) } else { :off }
+}
+
 // Time at one branch, whether it's scheduled or worked.
 pub data Slot { branch_id: Int, span: Span }
 

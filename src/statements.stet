@@ -12,7 +12,7 @@ import ./pay { PaidDifference, Pay }
 import ./policy { Kind }
 import ./promise { Initiator }
 import ./timeclock { Stretch }
-import ./timesheets { Timesheet }
+import ./timesheets { SettlementRow, Timesheet }
 import ./verdict { Cause }
 
 pub fn add_routes(edit router: http.Router<Text>) {
@@ -77,7 +77,12 @@ fn matches_in(sheet: Timesheet) -> Matches {
   Matches { shifts, unpromised }
 }
 
-data Statement is Json { earned: Pay, matches: Matches, differences: List<DifferenceView> }
+data Statement is Json {
+  earned: Pay,
+  matches: Matches,
+  differences: List<DifferenceView>,
+  settlements: List<SettlementRow>,
+}
 
 fn show_statement(member: Member, edit tx: Tx, monday: Date, id: Int) -> Statement {
   scope = access.pay_of(edit tx, member, id)
@@ -87,5 +92,6 @@ fn show_statement(member: Member, edit tx: Tx, monday: Date, id: Int) -> Stateme
     earned: reckoning.pay,
     matches: matches_in(sheet),
     differences: reckoning.differences.map(each => view_of(id, each)),
+    settlements: sheet.settlements,
   }
 }

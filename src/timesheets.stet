@@ -1,16 +1,43 @@
 // Reads all that bears on some workers' week, and hands it to the rules.
+import json { Json }
 import sql { Row }
 import time { Date, DayNumber }
 import server/db { Tx }
 import ./access { PayScope }
 import ./calendar { Calendar, Week }
 import ./changes { ChangeRow }
-import ./differences { Day, History }
+import ./differences { Day, History, Settlement }
 import ./pay { HourlyCents, PaidDay, Reckoning }
-import ./promise { Change }
+import ./promise { Change, Initiator }
 import ./span { Span }
 import ./terms
 import ./timeclock { Stretch }
+
+// The time limit for a route that goes through every worker's week.
+pub const whole_chain_time = 10m
+
+pub data SettlementRow {
+  worker_id: Int,
+  starts_at: Moment,
+  ends_at: Moment,
+  scheduled_branch_id: Int?,
+  worked_branch_id: Int?,
+  initiator: Initiator,
+  note: Text,
+  settled_by: Int,
+}
+
+pub SettlementRow is Json
+pub SettlementRow is Row
+
+fn SettlementRow.settlement(self) -> Settlement {
+  Settlement {
+    span: calendar.span_of(@starts_at, @ends_at),
+    scheduled: span.place_of(@scheduled_branch_id),
+    actual: span.place_of(@worked_branch_id),
+    by: @initiator,
+  }
+}
 
 pub data Timesheet {
   worker_id: Int,
@@ -18,6 +45,7 @@ pub data Timesheet {
   days: List<PaidDay>,
   history: History,
   stretches: List<Stretch>,
+  settlements: List<SettlementRow>,
 }
 
 pub fn Timesheet.reckon(self) -> Reckoning { pay.reckon(@history, @days, @week.span) }
@@ -82,18 +110,34 @@ pub fn load(edit tx: Tx, scope: PayScope, week: Week) -> List<Timesheet> {
     where (ends_at is null or ends_at > {first}) and starts_at < {last} order by starts_at, id
     """)
     .group_by(row => row.worker_id)
+  settled = tx.all<SettlementRow>("""
+    select * from {scope.settlements()}
+    where starts_at >= {calendar.moment_of(week.span.start)}
+      and starts_at < {calendar.moment_of(week.span.end)}
+    order by id
+    """)
+    .group_by(row => row.worker_id)
 
   scope.worker_ids.map(worker_id => {
+    settlements = rows_of(settled, worker_id)
     history = History {
       changes: rows_of(changed, worker_id).map(row => change_of(row, chain)),
       worked: rows_of(clocked, worker_id).map(stretch => stretch.slot(now)),
+      settlements: settlements.map(row => row.settlement()),
       now,
     }
 
     paid_days =
       days.map(day => PaidDay { day, hourly_cents: wage_on(rows_of(wages, worker_id), day.number) })
     stretches = rows_of(clocked, worker_id).filter(each => reaches(each.slot(now).span, week))
-    Timesheet { worker_id, week, days: paid_days, history, stretches }
+    Timesheet {
+      worker_id,
+      week,
+      days: paid_days,
+      history,
+      stretches,
+      settlements: copy settlements,
+    }
   })
 }
 
