@@ -254,6 +254,25 @@ pub fn settlements_for_payroll(_: Payroll) -> sql.Writable<Settlements, sql.Ever
   Settlements.rows()
 }
 
+pub type Weeks {}
+Weeks is tables.Shared { name = "week" }
+
+pub fn weeks() -> sql.Rows<Weeks> { Weeks.rows().read_only() }
+pub fn weeks_for_payroll(_: Payroll) -> sql.Writable<Weeks, sql.Everyone> { Weeks.rows() }
+
+pub type Payslips {}
+Payslips is tables.Shared { name = "payslip" }
+
+pub fn payslips_to_issue(_: Payroll) -> sql.Writable<Payslips, sql.Everyone> { Payslips.rows() }
+
+pub fn payslips_seen_by(member: Member) -> sql.Rows<Payslips> {
+  match member.role {
+    :crew => Payslips.rows().where("worker_id = {member.id}").read_only()
+    :payroll => Payslips.rows().read_only()
+    :manager | :admin => fail error.forbidden()
+  }
+}
+
 // Crew members whose pay the caller may see. Anything that pay is worked out from is read through
 // one.
 pub check PayScope { pub worker_ids: List<Int> }
@@ -293,4 +312,8 @@ pub fn PayScope.stretches(self) -> sql.Rows<Stretches> {
 
 pub fn PayScope.wages(self) -> sql.Rows<Wages> {
   Wages.rows().where("worker_id = any({@worker_ids})").read_only()
+}
+
+pub fn PayScope.payslips(self) -> sql.Rows<Payslips> {
+  Payslips.rows().where("worker_id = any({@worker_ids})").read_only()
 }

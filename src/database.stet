@@ -190,5 +190,24 @@ pub Migrations is db.Schema {
         create index on settlement (worker_id, starts_at)
         """,
     ),
+    db.step(
+      "create_payslip",
+      """
+        create table week (monday date primary key, is_closed boolean not null);
+        create table payslip (
+          id bigserial primary key,
+          monday date not null references week,
+          worker_id bigint not null references account,
+          worked_minutes bigint not null,
+          wage_cents bigint not null,
+          premium_cents bigint not null,
+          issued_by bigint not null references account,
+          issued_at timestamptz not null default now());
+        create index on payslip (worker_id, monday);
+        create index on payslip (monday, id)
+        """,
+    ),
+    db_rules.on_update("payslip_is_final", "payslip", "false"),
+    db_rules.on_delete("payslip_is_kept", "payslip", "false"),
   ]
 }

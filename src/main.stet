@@ -14,6 +14,7 @@ import ./accounts
 import ./branches
 import ./calendar { Calendar }
 import ./changes
+import ./closing
 import ./database
 import ./requests
 import ./settlements
@@ -32,6 +33,7 @@ fn add_routes(edit router: http.Router<Text>) {
   terms.add_routes(edit router)
   statements.add_routes(edit router)
   settlements.add_routes(edit router)
+  closing.add_routes(edit router)
   router.health("/healthz", () => true)
 }
 

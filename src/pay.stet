@@ -14,6 +14,14 @@ pub data Pay { worked_minutes: Int = 0, wage_cents: Int = 0, premium_cents: Int 
 pub Pay is Json
 pub Pay is Row
 
+pub fn Pay.minus(self, other: Pay) -> Pay {
+  Pay {
+    worked_minutes: @worked_minutes - other.worked_minutes,
+    wage_cents: @wage_cents - other.wage_cents,
+    premium_cents: @premium_cents - other.premium_cents,
+  }
+}
+
 pub data Reckoning { pay: Pay, differences: List<PaidDifference> }
 
 pub fn Reckoning.unexplained(self) -> List<PaidDifference> {

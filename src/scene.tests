@@ -142,6 +142,10 @@ pub fn rule_on(payroll: Person, worker: Person, start: Str, end: Str, initiator:
   payroll.client.post("/workers/{worker.id}/settlements", body)
 }
 
+pub fn close_week(payroll: Person, monday: Str) -> Reply {
+  payroll.client.post("/weeks/2027-03-{monday}/close", "")
+}
+
 // Whether one of the database's own rules stops a write that no route would send.
 pub fn is_refused(statement: Sql) -> Bool {
   with db.Pool = db.new_pool(), db.Db = test_db.of_scene() {

@@ -7,6 +7,7 @@ import server/http
 import server/verbs { Verbs }
 import ./access { Payroll }
 import ./calendar
+import ./closing
 import ./promise { Initiator }
 import ./statements { DifferenceView }
 import ./timesheets { SettlementRow }
@@ -52,6 +53,7 @@ fn settle(payroll: Payroll, edit tx: Tx, id: Int, new: NewSettlement) {
   wanted = calendar.checked_span(new.starts_at, new.ends_at)
   chain = calendar.chain()
   week = chain.week_of(chain.day_of(new.starts_at))
+  closing.check_open(edit tx, week.monday, week.monday)
   sheet = timesheets.load(edit tx, access.pay_for_payroll(edit tx, payroll, id), week)[0]
 
   covered = sheet.reckon().differences.map(paid => paid.difference).filter(each => {

@@ -79,6 +79,7 @@ fn matches_in(sheet: Timesheet) -> Matches {
 
 data Statement is Json {
   earned: Pay,
+  paid: Pay,
   matches: Matches,
   differences: List<DifferenceView>,
   settlements: List<SettlementRow>,
@@ -90,6 +91,7 @@ fn show_statement(member: Member, edit tx: Tx, monday: Date, id: Int) -> Stateme
   reckoning = sheet.reckon()
   Statement {
     earned: reckoning.pay,
+    paid: sheet.paid,
     matches: matches_in(sheet),
     differences: reckoning.differences.map(each => view_of(id, each)),
     settlements: sheet.settlements,

@@ -7,6 +7,7 @@ import server/http { Staff }
 import server/verbs { Verbs }
 import ./access { Member, Payroll }
 import ./calendar
+import ./closing
 import ./pay { HourlyCents }
 import ./policy { Policy }
 
@@ -56,6 +57,7 @@ data NewWage is Json { hourly_cents: HourlyCents }
 fn set_wage(payroll: Payroll, edit tx: Tx, id: Int, day: Date, new: NewWage) {
   access.check_is_crew(edit tx, id)
   from_day = calendar.checked_date("day", day)
+  closing.check_open(edit tx, from_day, none)
   tx.execute("""
     insert into {access.wages_for_payroll(payroll)} (worker_id, from_day, hourly_cents)
     values ({id}, {from_day}, {new.hourly_cents})

@@ -7,7 +7,7 @@ import ./access { PayScope }
 import ./calendar { Calendar, Week }
 import ./changes { ChangeRow }
 import ./differences { Day, History, Settlement }
-import ./pay { HourlyCents, PaidDay, Reckoning }
+import ./pay { HourlyCents, PaidDay, Pay, Reckoning }
 import ./promise { Change, Initiator }
 import ./span { Span }
 import ./terms
@@ -46,6 +46,7 @@ pub data Timesheet {
   history: History,
   stretches: List<Stretch>,
   settlements: List<SettlementRow>,
+  paid: Pay,  // The total of the week's payslips so far.
 }
 
 pub fn Timesheet.reckon(self) -> Reckoning { pay.reckon(@history, @days, @week.span) }
@@ -53,6 +54,7 @@ pub fn Timesheet.reckon(self) -> Reckoning { pay.reckon(@history, @days, @week.s
 // A shift that reaches into the week may be created again up to a night away, and be as long.
 const margin = Duration.from_seconds(60 * (2 * span.longest_shift + span.night_minutes))
 
+data Paid is Row { worker_id: Int, total: Pay }
 data Wage is Row { worker_id: Int, from_day: Date, hourly_cents: HourlyCents }
 
 fn wage_on(wages: [Wage], day: DayNumber) -> HourlyCents {
@@ -117,6 +119,12 @@ pub fn load(edit tx: Tx, scope: PayScope, week: Week) -> List<Timesheet> {
     order by id
     """)
     .group_by(row => row.worker_id)
+  paid = tx.all<Paid>("""
+    select worker_id, sum(worked_minutes)::bigint as worked_minutes,
+      sum(wage_cents)::bigint as wage_cents, sum(premium_cents)::bigint as premium_cents
+    from {scope.payslips()} where monday = {week.monday} group by worker_id
+    """)
+    .group_by(row => row.worker_id)
 
   scope.worker_ids.map(worker_id => {
     settlements = rows_of(settled, worker_id)
@@ -137,6 +145,7 @@ pub fn load(edit tx: Tx, scope: PayScope, week: Week) -> List<Timesheet> {
       history,
       stretches,
       settlements: copy settlements,
+      paid: rows_of(paid, worker_id).first()?.total else Pay {},
     }
   })
 }

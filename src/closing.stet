@@ -1,0 +1,104 @@
+// Payroll closes a week, which issues its payslips. To put a mistake right, it reopens the week and
+// closes it again, and further payslips make up the difference.
+import error
+import json { Json }
+import sql { Row }
+import time { Date }
+import server/db { Page, Tx }
+import server/http
+import server/owned
+import server/verbs { Verbs }
+import ./access { Member, Payroll }
+import ./calendar { Week }
+import ./pay { Pay }
+import ./timesheets { Timesheet }
+
+pub fn add_routes(edit router: http.Router<Text>) {
+  router.read("GET /weeks", list_weeks)
+  router.read("GET /payslips", list_payslips)
+  router.change("POST /weeks/:monday/reopen", reopen)
+  router.with(http.Options { time_limit: timesheets.whole_chain_time }, group => {
+    group.change("POST /weeks/:monday/close", close)
+  })
+}
+
+// Fails if a closed week has a day from `first` to `last`.
+pub fn check_open(edit tx: Tx, first: Date, last: Date?) {
+  closed = tx.one<Date>("""
+    select monday from {access.weeks()}
+    where is_closed and monday >= {first.monday()} and monday <= coalesce({last}::date, 'infinity')
+    limit 1
+    """)
+  if closed is not none {
+    fail error.conflict("That affects a week which is closed.", code: "week_closed")
+  }
+}
+
+// Clocking and scheduling only alter the present and the future, so they never look for a closed
+// week. This wait is far longer than one of those requests can take, so none is still under way.
+const closing_delay = 1h
+
+data NewPayslip is Row { monday: Date, worker_id: Int, due: Pay, issued_by: Int }
+
+// Returns none if nothing is due.
+fn payslip_for(sheet: Timesheet, payroll: Payroll) -> NewPayslip? {
+  reckoning = sheet.reckon()
+  if not reckoning.unexplained().is_empty() {
+    fail error.conflict(
+      "Worker {sheet.worker_id} has an unexplained difference.",
+      code: "unexplained",
+    )
+  }
+
+  due = reckoning.pay.minus(sheet.paid)
+  if due == Pay {} { return none }
+  NewPayslip { monday: sheet.week.monday, worker_id: sheet.worker_id, due, issued_by: payroll.id }
+}
+
+data Closed is Json { payslips: Int }
+
+fn close(payroll: Payroll, edit tx: Tx, monday: Date) -> Closed {
+  week = calendar.chain().week_named(monday)
+  if Clock.now() < calendar.moment_of(week.span.end) + closing_delay {
+    fail error.conflict("A week can be closed an hour after it ends.", code: "not_over")
+  }
+
+  check_open(edit tx, monday, monday)
+
+  var payslips = List<NewPayslip>(), after = 0
+  loop {
+    sheets = timesheets.load(edit tx, access.crew_after(edit tx, payroll, after), week)
+    after = sheets.last()?.worker_id else break
+    for sheet in sheets {
+      if payslip_for(sheet, payroll) is some(payslip) { payslips.push(payslip) }
+    }
+  }
+
+  tx.execute("""
+    insert into {access.weeks_for_payroll(payroll)} (monday, is_closed) values ({monday}, true)
+    on conflict (monday) do update set is_closed = true
+    """)
+  Closed { payslips: tx.insert_all(access.payslips_to_issue(payroll), payslips) }
+}
+
+fn reopen(payroll: Payroll, edit tx: Tx, monday: Date) {
+  tx.must_change(
+    "update {access.weeks_for_payroll(payroll)} set is_closed = false where monday = {monday}"
+  )
+}
+
+data WeekState is Json, Row { monday: Date, is_closed: Bool }
+
+// Every week that has ever been closed.
+fn list_weeks(_: Member, paging: owned.Wanted<500>) -> Page<WeekState> {
+  db.page<WeekState>(access.weeks(), "monday desc", paging.page())
+}
+
+data Payslip is Json, Row { id: Int, monday: Date, worker_id: Int, issued_at: Moment, due: Pay }
+data Filter is http.Query { monday: Date? = none }
+
+fn list_payslips(member: Member, filter: Filter, paging: owned.Wanted<500>) -> Page<Payslip> {
+  var rows = access.payslips_seen_by(member)
+  if filter.monday is some(monday) { rows = rows.where("monday = {monday}") }
+  db.page<Payslip>(rows, "id", paging.page())
+}

@@ -1,0 +1,99 @@
+import keys { KeyChecks }
+import tasks
+import server/scenarios { kill, start }
+import ./scene {
+  Chain, close_week, earned, fake_keys, go_to, is_refused, publish, rule_on, statement, with_chain,
+  work,
+}
+
+with scenarios
+with Keys, KeyChecks = fake_keys()
+
+// Ann is posted from 9 to 5 on the 22nd, and leaves at 3. It's now the week after.
+fn leave_early(chain: Chain) {
+  _ = publish(chain.max, chain.north, chain.ann, "22 09:00", "22 17:00")
+  work([chain.ann], chain.north, "22 09:00", "22 15:00")
+  go_to("29 09:00")
+}
+
+fn settle_on(chain: Chain, initiator: Str) -> Int {
+  rule_on(chain.pat, chain.ann, "22 15:00", "22 17:00", initiator).status()
+}
+
+test "payroll closes a week once it's over and explained" {
+  with_chain(chain => {
+    go_to("08 00:59")
+    expect close_week(chain.pat, "01").text_at("code") == "not_over"
+
+    leave_early(chain)
+    expect close_week(chain.pat, "22").text_at("code") == "unexplained"
+    expect settle_on(chain, "manager") == 204
+    expect close_week(chain.max, "22").status() == 403
+    expect close_week(chain.pat, "22").int_at("payslips") == 1
+
+    expect chain.ann.client.get("/payslips?monday=2027-03-22").json_at("items.0.due")
+      == `{"worked_minutes":360,"wage_cents":7200,"premium_cents":2400}`
+    expect chain.bo.client.get("/payslips").int_at("items.size") == 0
+    expect chain.max.client.get("/payslips").status() == 403
+  })
+}
+
+test "a closed week stays as it is, and reopening it pays only the difference" {
+  with_chain(chain => {
+    leave_early(chain)
+    _ = settle_on(chain, "worker")
+    _ = close_week(chain.pat, "22")
+
+    wage = `{"hourly_cents":1500}`
+    expect settle_on(chain, "manager") == 409
+    for day in ["2027-03-01", "2027-03-28"] {
+      expect chain.pat.client.put("/workers/{chain.ann.id}/wage/{day}", wage).text_at("code")
+        == "week_closed"
+    }
+
+    expect chain.pat.client.put("/workers/{chain.ann.id}/wage/2027-03-29", wage).status() == 204
+    expect is_refused("update payslip set wage_cents = 0") and is_refused("delete from payslip")
+
+    expect chain.max.client.post("/weeks/2027-03-22/reopen", "").status() == 403
+    expect chain.pat.client.post("/weeks/2027-03-22/reopen", "").status() == 204
+    expect chain.pat.client.get("/weeks").json_at("items")
+      == `[{"monday":"2027-03-22","is_closed":false}]`
+    expect settle_on(chain, "manager") == 204
+    _ = close_week(chain.pat, "22")
+
+    expect chain.pat.client.get("/payslips").json_at("items.1.due")
+      == `{"worked_minutes":0,"wage_cents":0,"premium_cents":2400}`
+    expect statement(chain.ann, "22").json_at("paid")
+      == statement(chain.ann, "22").json_at("earned")
+  })
+}
+
+test "when two closings and a settlement race, the week is paid once, as it ends up" {
+  with_chain(chain => {
+    leave_early(chain)
+    _ = settle_on(chain, "worker")
+    statuses = tasks.map_index(3, i => {
+      if i == 1 { settle_on(chain, "manager") } else { close_week(chain.pat, "22").status() }
+    })
+
+    expect [statuses[0], statuses[2]].sorted() == [200, 409]
+
+    payslips = chain.pat.client.get("/payslips")
+    expect payslips.int_at("items.size") == 1
+    expect payslips.int_at("items.0.due.premium_cents") == if statuses[1] == 204 { 2400 } else { 0 }
+    expect payslips.json_at("items.0.due") == json.encode(earned(chain.ann, "22"))
+  })
+}
+
+test "a closing whose reply is lost isn't paid twice" {
+  set_time_limit(120s)
+  with_chain(chain => {
+    leave_early(chain)
+    _ = settle_on(chain, "worker")
+    _ = simulate(only: [:lost_reply], () => close_week(chain.pat, "22"))
+    kill()
+    start([])
+    _ = close_week(chain.pat, "22")
+    expect chain.pat.client.get("/payslips").int_at("items.size") == 1
+  })
+}
