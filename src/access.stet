@@ -225,6 +225,17 @@ pub fn own_stretches(worker: Crew) -> sql.Writable<Stretches, sql.Everyone> {
   Stretches.rows().restrict_to("worker_id = {worker.id}")
 }
 
+pub fn stretches_for_payroll(_: Payroll) -> sql.Writable<Stretches, sql.Everyone> {
+  Stretches.rows()
+}
+
+pub type Corrections {}
+Corrections is tables.Shared { name = "correction" }
+
+pub fn corrections_for_payroll(_: Payroll) -> sql.Writable<Corrections, sql.Everyone> {
+  Corrections.rows()
+}
+
 pub type Policies {}
 Policies is tables.Shared { name = "policy" }
 
@@ -316,4 +327,8 @@ pub fn PayScope.wages(self) -> sql.Rows<Wages> {
 
 pub fn PayScope.payslips(self) -> sql.Rows<Payslips> {
   Payslips.rows().where("worker_id = any({@worker_ids})").read_only()
+}
+
+pub fn PayScope.corrections(self) -> sql.Rows<Corrections> {
+  Corrections.rows().where("worker_id = any({@worker_ids})").read_only()
 }

@@ -209,5 +209,18 @@ pub Migrations is db.Schema {
     ),
     db_rules.on_update("payslip_is_final", "payslip", "false"),
     db_rules.on_delete("payslip_is_kept", "payslip", "false"),
+    db.step(
+      "create_correction",
+      """
+        create table correction (
+          id bigserial primary key,
+          worker_id bigint not null references account,
+          made_by bigint not null references account,
+          made_at timestamptz not null default now(),
+          note text not null,
+          edits jsonb not null);
+        create index on correction (worker_id, id)
+        """,
+    ),
   ]
 }

@@ -15,6 +15,7 @@ import ./branches
 import ./calendar { Calendar }
 import ./changes
 import ./closing
+import ./corrections
 import ./database
 import ./requests
 import ./settlements
@@ -34,6 +35,7 @@ fn add_routes(edit router: http.Router<Text>) {
   statements.add_routes(edit router)
   settlements.add_routes(edit router)
   closing.add_routes(edit router)
+  corrections.add_routes(edit router)
   router.health("/healthz", () => true)
 }
 

@@ -1,0 +1,59 @@
+import keys { KeyChecks }
+import server/scenarios { Reply }
+import ./scene {
+  Person, close_week, earned, fake_keys, go_to, hours_json, publish, punch_in, rule_on, unexplained,
+  with_chain, work,
+}
+
+with scenarios
+with Keys, KeyChecks = fake_keys()
+
+fn send(payroll: Person, worker: Person, remove: [Int], add: [Text]) -> Reply {
+  lists = "\"remove\":{json.encode(remove)},\"add\":[{add.join(",")}]"
+  payroll.client.post("/workers/{worker.id}/corrections", "\{{lists},\"note\":\"forgot\"}")
+}
+
+test "a forgotten clock-out is mended, and the worker sees what was there" {
+  with_chain(chain => {
+    _ = publish(chain.max, chain.north, chain.ann, "22 09:00", "22 17:00")
+    go_to("22 09:00")
+    open = punch_in(chain.ann, chain.north).int_at("id")
+    go_to("23 08:00")
+    expect unexplained(chain, "22").int_at("items.size") == 2
+
+    day = hours_json(chain.north, "22 09:00", "22 17:00")
+    expect send(chain.max, chain.ann, [open], [day]).status() == 403
+    expect send(chain.pat, chain.bo, [open], [day]).status() == 404
+    expect send(chain.pat, chain.ann, [], [day]).text_at("code") == "overlap"
+    too_late = hours_json(chain.north, "23 07:00", "23 09:00")
+    expect send(chain.pat, chain.ann, [open], [day, too_late]).text_at("code") == "in_the_future"
+    expect send(chain.pat, chain.ann, [open], [day]).status() == 204
+
+    expect unexplained(chain, "22").int_at("items.size") == 0
+    expect earned(chain.ann, "22").worked_minutes == 480
+    expect punch_in(chain.ann, chain.north).status() == 201
+
+    path = "/workers/{chain.ann.id}/corrections"
+    expect chain.ann.client.get(path).int_at("items.0.edits.removed.0.id") == open
+    expect chain.bo.client.get(path).status() == 403
+  })
+}
+
+test "work that comes to light after closing is still paid" {
+  with_chain(chain => {
+    work([chain.ann], chain.north, "07 23:57", "08 00:03")
+    go_to("09 09:00")
+    expect close_week(chain.pat, "01").int_at("payslips") == 1
+
+    missed = hours_json(chain.north, "03 09:00", "03 11:00")
+    expect send(chain.pat, chain.ann, [], [missed]).text_at("code") == "week_closed"
+    expect send(chain.pat, chain.ann, [1], []).text_at("code") == "week_closed"
+
+    _ = chain.pat.client.post("/weeks/2027-03-01/reopen", "")
+    expect send(chain.pat, chain.ann, [], [missed]).status() == 204
+    _ = rule_on(chain.pat, chain.ann, "03 09:00", "03 11:00", "worker")
+    _ = close_week(chain.pat, "01")
+    expect chain.ann.client.get("/payslips").json_at("items.1.due")
+      == `{"worked_minutes":120,"wage_cents":2400,"premium_cents":0}`
+  })
+}
