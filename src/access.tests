@@ -1,0 +1,76 @@
+import keys { KeyChecks }
+import server/access_test { Customer }
+import server/scenarios
+import ./scene {
+  add_person, admin, ask, close_week, fake_keys, go_to, hours_json, offer, publish, rule_on,
+  with_server,
+}
+
+with scenarios
+with Keys, KeyChecks = fake_keys()
+
+fn with_closed_week(scene: fn()) {
+  with_server(() => {
+    go_to("09 09:00")
+    _ = close_week(add_person("payroll", "payroll"), "01")
+    scene()
+  })
+}
+
+// A worker who has a row in every table, with their own branch, manager and partner for trades.
+fn set_up_worker(name: Str) -> Customer {
+  (worker, partner) = (add_person(name, "crew"), add_person("{name}'s partner", "crew"))
+  (manager, payroll) = (add_person("{name}'s manager", "manager"), add_person("payroll", "payroll"))
+  branch = admin().post("/branches", json.object().put("name", name).finish()).int_at("id")
+  _ = admin().put("/branches/{branch}/managers/{manager.id}", "")
+
+  _ = payroll.client.post("/weeks/2027-03-01/reopen", "")
+  missed = hours_json(branch, "02 09:00", "02 17:00")
+  _ = payroll.client.post(
+    "/workers/{worker.id}/corrections",
+    "\{\"add\":[{missed}],\"note\":\"{name} forgot\"}",
+  )
+  _ = rule_on(payroll, worker, "02 09:00", "02 17:00", "manager")
+  expect close_week(payroll, "01").status() == 200
+
+  shift = publish(manager, branch, worker, "22 09:00", "22 17:00")
+  _ = ask(worker, shift, hours_json(branch, "22 09:00", "22 12:00"))
+  _ = offer(worker, shift, partner, none)
+  _ = offer(partner, publish(manager, branch, partner, "23 09:00", "23 17:00"), worker, none)
+  _ = scene.statement(worker, "01")
+  Customer {
+    people: [worker.client, partner.client, manager.client],
+    staff: [payroll.client, admin()],
+    staff_only: [
+      "/accounts/:id/token",
+      "POST /accounts",
+      "POST /branches",
+      "/branches/:id/managers/:manager_id",
+      "PUT /policy/:day",
+      "/workers/:id/wage/:day",
+      "/workers/:id/settlements",
+      "POST /workers/:id/corrections",
+      "/weeks/:monday/unexplained",
+      "/weeks/:monday/close",
+      "/weeks/:monday/reopen",
+    ],
+  }
+}
+
+// This finds each route by itself, including any that's added later.
+test "each route keeps workers and branches apart" {
+  set_time_limit(10m)
+  access_test.run(with_closed_week, set_up_worker, [
+    // The whole chain sees these.
+    :shared("GET /accounts"),
+    :shared("GET /branches"),
+    :shared("GET /policy/:day"),
+    :shared("GET /weeks"),
+    :shared("GET /weeks/:monday/shifts"),
+    // The crew may work at any branch, and trade with anyone.
+    :shared_input("POST /branches/:id/shifts", "worker_id"),
+    :shared_input("POST /clock/in", "branch_id"),
+    :shared_input("POST /requests", "branch_id"),
+    :shared_input("POST /trades", "partner_id"),
+  ])
+}
