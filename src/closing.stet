@@ -17,9 +17,7 @@ pub fn add_routes(edit router: http.Router<Text>) {
   router.read("GET /weeks", list_weeks)
   router.read("GET /payslips", list_payslips)
   router.change("POST /weeks/:monday/reopen", reopen)
-  router.with(http.Options { time_limit: timesheets.whole_chain_time }, group => {
-    group.change("POST /weeks/:monday/close", close)
-  })
+  router.with(timesheets.limits(), group => { group.change("POST /weeks/:monday/close", close) })
 }
 
 // Fails if a closed week has a day from `first` to `last`.
@@ -82,8 +80,9 @@ fn close(payroll: Payroll, edit tx: Tx, monday: Date) -> Closed {
 }
 
 fn reopen(payroll: Payroll, edit tx: Tx, monday: Date) {
+  week = calendar.chain().week_named(monday)
   tx.must_change(
-    "update {access.weeks_for_payroll(payroll)} set is_closed = false where monday = {monday}"
+    "update {access.weeks_for_payroll(payroll)} set is_closed = false where monday = {week.monday}"
   )
 }
 
@@ -99,6 +98,9 @@ data Filter is http.Query { monday: Date? = none }
 
 fn list_payslips(member: Member, filter: Filter, paging: owned.Wanted<500>) -> Page<Payslip> {
   var rows = access.payslips_seen_by(member)
-  if filter.monday is some(monday) { rows = rows.where("monday = {monday}") }
+  if filter.monday is some(monday) {
+    rows = rows.where("monday = {calendar.chain().week_named(monday).monday}")
+  }
+
   db.page<Payslip>(rows, "id", paging.page())
 }

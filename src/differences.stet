@@ -9,7 +9,7 @@ import ./verdict { Excuse, Verdict }
 // Payroll's finding on a difference. It lapses for a minute whose clocked time is then corrected.
 pub data Settlement { span: Span, scheduled: Place, actual: Place, by: Initiator }
 
-// All that's known about a worker. Each list is in the order that it was recorded.
+// All that's known about a worker. Changes and settlements are in the order that they were made.
 pub data History {
   changes: List<Change> = [],
   worked: List<Slot> = [],

@@ -1,3 +1,4 @@
+import json
 import server/scenarios { anonymous }
 import ./scene { add_person, admin, fake_keys, with_chain, with_server }
 
@@ -40,5 +41,25 @@ test "only the admin says who runs a branch, and it has to be a manager" {
     expect admin().put("{managers}/{chain.ann.id}", "").status() == 404
     expect admin().delete("{managers}/{chain.max.id}").status() == 204
     expect admin().delete("{managers}/{chain.max.id}").status() == 404
+  })
+}
+
+test "dates and times at the ends of their ranges are refused, and never break a route" {
+  with_chain(chain => {
+    day = each("0000-01-03", "1999-12-27", "3000-01-06", "9999-12-27")
+    pat = chain.pat.client
+    expect pat.get("/weeks/{day}/workers/{chain.ann.id}").status() == 404
+    expect pat.post("/weeks/{day}/close", "").status() == 404
+    expect pat.post("/weeks/{day}/reopen", "").status() == 404
+    expect pat.get("/payslips?monday={day}").status() == 404
+    expect pat.get("/policy/{day}").status() == 400
+
+    hours = json.object()
+      .put("branch_id", chain.north)
+      .put("starts_at", "{day}T09:00:00Z")
+      .put("ends_at", "{day}T17:00:00Z")
+      .finish()
+    expect scene.ask(chain.ann, none, hours).status() == 400
+    expect pat.get("/weeks/2999-12-30/workers/{chain.ann.id}").status() == 200
   })
 }

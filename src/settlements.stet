@@ -13,11 +13,10 @@ import ./statements { DifferenceView }
 import ./timesheets { SettlementRow }
 
 pub fn add_routes(edit router: http.Router<Text>) {
-  router.with(http.Options { time_limit: timesheets.whole_chain_time }, group => {
+  router.with(timesheets.limits(), group => {
     group.query("GET /weeks/:monday/unexplained", list_unexplained)
+    group.change("POST /workers/:id/settlements", settle)
   })
-
-  router.change("POST /workers/:id/settlements", settle)
 }
 
 // A page ends with the batch of workers that brings it to this many differences.

@@ -16,7 +16,9 @@ import ./timesheets { SettlementRow, Timesheet }
 import ./verdict { Cause }
 
 pub fn add_routes(edit router: http.Router<Text>) {
-  router.query("GET /weeks/:monday/workers/:id", show_statement)
+  router.with(timesheets.limits(), group => {
+    group.query("GET /weeks/:monday/workers/:id", show_statement)
+  })
 }
 
 // A branch is null where the worker was off.

@@ -3,6 +3,7 @@ import json { Json }
 import sql { Row }
 import time { Date, DayNumber }
 import server/db { Tx }
+import server/http
 import ./access { PayScope }
 import ./calendar { Calendar, Week }
 import ./changes { ChangeRow }
@@ -13,8 +14,9 @@ import ./span { Span }
 import ./terms
 import ./timeclock { Stretch }
 
-// The time limit for a route that goes through every worker's week.
-pub const whole_chain_time = 10m
+// For the routes that reckon. A usual timesheet takes microseconds, but one that's cut at every
+// minute takes about as long as a request is normally allowed, and mustn't hold up the chain's pay.
+pub fn limits() -> http.Options { http.Options { cpu: 5s, time_limit: 10m } }
 
 pub data SettlementRow {
   worker_id: Int,
@@ -109,7 +111,8 @@ pub fn load(edit tx: Tx, scope: PayScope, week: Week) -> List<Timesheet> {
     .group_by(row => row.worker_id)
   clocked = tx.all<Stretch>("""
     select * from {scope.stretches()}
-    where (ends_at is null or ends_at > {first}) and starts_at < {last} order by starts_at, id
+    where (ends_at is null or (ends_at > {first} and ends_at > starts_at)) and starts_at < {last}
+    order by starts_at
     """)
     .group_by(row => row.worker_id)
   settled = tx.all<SettlementRow>("""
