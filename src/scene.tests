@@ -18,8 +18,10 @@ pub fn fake_keys() -> FakeKeys {
   FakeKeys.with_keys([("DATABASE_URL", "".bytes), ("ADMIN_TOKEN", admin_token.bytes)])
 }
 
-pub fn with_server(scene: fn()) {
-  test_db.run(main.main, database.Migrations.steps, settings: ["TIME_ZONE=UTC"], scene)
+pub fn with_server(scene: fn()) { with_server_in("UTC", scene) }
+
+fn with_server_in(zone: Str, scene: fn()) {
+  test_db.run(main.main, database.Migrations.steps, settings: ["TIME_ZONE={zone}"], scene)
 }
 
 fn with_token(name: Str, token: Str) -> TestClient {
@@ -49,8 +51,10 @@ pub data Chain {
   pat: Person,
 }
 
-pub fn with_chain(scene: fn(Chain)) {
-  with_server(() => {
+pub fn with_chain(scene: fn(Chain)) { with_chain_in("UTC", scene) }
+
+pub fn with_chain_in(zone: Str, scene: fn(Chain)) {
+  with_server_in(zone, () => {
     chain = Chain {
       north: admin().post("/branches", `{"name":"North"}`).int_at("id"),
       south: admin().post("/branches", `{"name":"South"}`).int_at("id"),
@@ -74,7 +78,7 @@ pub fn with_chain(scene: fn(Chain)) {
   })
 }
 
-// Times are in March 2027, so "22 09:00" is nine o'clock on Monday the 22nd.
+// Times are in March 2027 and in UTC, so "22 09:00" is nine o'clock on Monday the 22nd.
 pub fn stamp(when: Str) -> Text { "2027-03-{when.replace(" ", "T")}:00Z" }
 
 pub fn go_to(when: Str) {

@@ -105,3 +105,25 @@ test "stretches are matched to a promised shift that was split between branches"
     expect earned(chain.ann, "22") == pay_of(480, 9600, 5 * 600 + 4 * 300)
   })
 }
+
+test "notice and weeks go by the chain's days, even as its clocks change" {
+  scene.with_chain_in("America/New_York", chain => {
+    // It's the evening of Sunday the 14th there, and summer time began that morning.
+    go_to("01 15:00")
+    _ = publish(chain.max, chain.north, chain.ann, "15 02:00", "15 06:00")
+    work([chain.ann], chain.north, "15 02:00", "15 06:00")
+
+    // Sunday's two hours had 13 days of notice, and Monday's had 14.
+    expect earned(chain.ann, "08") == pay_of(120, 2400, 240)
+    expect earned(chain.ann, "15") == pay_of(120, 2400, 0)
+  })
+}
+
+test "each day of a week is priced by its own policy" {
+  with_chain(chain => {
+    generous = `{"tiers":[{"under_days":21,"added":200,"cut":200,"moved":200}],"grace_minutes":0,"break_minutes":0}`
+    expect scene.admin().put("/policy/2027-03-05", generous).status() == 204
+    _ = publish(chain.max, chain.north, chain.ann, "04 23:00", "05 01:00")
+    expect earned(chain.ann, "01").premium_cents == 300 + 2400
+  })
+}
