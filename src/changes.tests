@@ -40,6 +40,7 @@ test "the database refuses to rewrite a change" {
   with_chain(chain => {
     _ = publish(chain.max, chain.north, chain.ann, "05 09:00", "05 17:00")
     expect is_refused("update shift_change set made_at = made_at - interval '20 days'")
+    expect is_refused("update shift_change set shift_id = 0")
     expect is_refused("delete from shift_change")
     expect not is_refused("update shift_change set accepted_at = now()")
     expect is_refused("update shift_change set accepted_at = null")

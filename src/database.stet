@@ -222,5 +222,10 @@ pub Migrations is db.Schema {
         create index on correction (worker_id, id)
         """,
     ),
+    db_rules.on_update(
+      "change_keeps_its_links",
+      "shift_change",
+      "(new.shift_id, new.request_id) is not distinct from (old.shift_id, old.request_id)",
+    ),
   ]
 }

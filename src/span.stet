@@ -31,7 +31,11 @@ pub const longest_shift = 24 * 60
 // Spans with a night's rest between them belong to different shifts.
 pub const night_minutes = 8 * 60
 
-pub fn Span.is_near(self, other: Span) -> Bool { @gap_to(other) < night_minutes }
+pub fn Span.is_near(self, other: Span) -> Bool {
+  claim result == (@start - other.end < 480 and other.start - @end < 480)
+
+  @gap_to(other) < night_minutes
+}
 
 // Cuts the span at each of `edges` that's inside it. The pieces are in order, and none is empty.
 pub fn Span.cut_at(self, edges: [Minute]) -> List<Span> {

@@ -128,3 +128,26 @@ pub proof fn a_late_cancellation_is_paid(
     }
   }
 }
+
+// So does sending the worker somewhere new at short notice, once they've worked there.
+pub proof fn a_late_placement_is_paid(
+  earlier: [Change],
+  amendment: Change,
+  target: Target,
+  branch_id: Int,
+  excuse: Excuse,
+  policy: Policy,
+) {
+  require amendment.by == :manager and target.deadline < amendment.made_on <= target.day
+  require place_in(amendment.after, target.minute) == :at(branch_id)
+  require replayed(earlier, target).promised != :at(branch_id)
+  require replayed(earlier, target).placement?.branch_id != branch_id
+
+  claim every tier in policy.tiers {
+    if target.day - amendment.made_on < tier.under_days {
+      percent_of(
+        judge(replayed(earlier + [amendment], target), :at(branch_id), excuse, target.day, policy)
+      ) >= if replayed(earlier, target).promised == :off { tier.added } else { tier.moved }
+    }
+  }
+}
