@@ -1,3 +1,94 @@
 # Pay for Changed Shifts
 
-An HTTP service on Postgres that compares posted schedules, later edits and clocked hours, and works out what kitchen workers are owed for short notice.
+An HTTP service on Postgres for a restaurant chain. Managers publish and amend shifts, and the crew accept changes, ask for their own, trade shifts and clock in and out. The service compares all of that, minute by minute, and says who initiated each difference. Payroll settles what's unexplained, and closes each week with payslips.
+
+## The policy
+
+Every clocked minute earns the worker's wage. A minute that a manager changed at short notice also earns a share of that wage. These figures apply until the admin sets others:
+
+| Notice, in calendar days | Added | Cut | Moved to another branch |
+|-|-|-|-|
+| 7 to 13 | 10% | 20% | 10% |
+| 2 to 6 | 25% | 50% | 25% |
+| 0 or 1 | 50% | 100% | 50% |
+
+A shift that's moved to other hours has some minutes cut and some added. Clocking up to 5 minutes off the schedule, or out for a break of up to 35, needs no explanation. [NOTES.md](NOTES.md) has the open questions and the finer rules.
+
+## Running it
+
+Build it with `stet build`, which writes tmp/main. It needs Postgres 14 or later, and makes its own tables.
+
+    export ADMIN_TOKEN=$(openssl rand -hex 16) TIME_ZONE=America/New_York
+    kit/bin/with-database tmp/main &
+
+That uses a development database. In production, set DATABASE_URL and run the program itself. It listens on HOST and PORT (127.0.0.1:8080), and HOSTS lists the names that it answers to. TIME_ZONE can't change after the first start.
+
+Once it says that it's ready, this posts a shift five days ahead, and shows the premium to come:
+
+    api() { curl -s "127.0.0.1:8080$3" -X "$2" -H "Authorization: Bearer $1" ${4:+--json "$4"}; echo; }
+    token() { api "$ADMIN_TOKEN" POST "/accounts/$1/token" | cut -d'"' -f4; }
+
+    api "$ADMIN_TOKEN" POST /branches '{"name": "North"}'
+    api "$ADMIN_TOKEN" POST /accounts '{"name": "Max", "role": "manager"}'
+    api "$ADMIN_TOKEN" POST /accounts '{"name": "Ann", "role": "crew", "hourly_cents": 1600}'
+    api "$ADMIN_TOKEN" PUT /branches/1/managers/2
+
+    day=$(date -d '5 days' +%F); monday=$(date -d "$day $((1 - $(date -d "$day" +%u))) days" +%F)
+    api "$(token 2)" POST /branches/1/shifts \
+      '{"shifts": [{"worker_id": 3, "starts_at": "'$day'T14:00:00Z", "ends_at": "'$day'T22:00:00Z"}]}'
+    api "$(token 3)" GET "/weeks/$monday/workers/3"
+
+## Routes
+
+Send a token as `Authorization: Bearer …`. Times are RFC 3339, in whole minutes, and a week is named by its Monday. *Hours* are `{branch_id, starts_at, ends_at}`. A list is `{items, next}`, and `?after=` that `next` gets the following page. A write that's sent again with the same `Idempotency-Key` header is done once.
+
+| Who | Route | Body or query |
+|-|-|-|
+| Admin | `POST /accounts` | `name`, `role` (crew, manager, payroll or admin), and for crew `hourly_cents` |
+| | `POST`, `DELETE /accounts/:id/token` | Replaces or ends the account's token |
+| | `POST /branches` | `name` |
+| | `PUT`, `DELETE /branches/:id/managers/:manager_id` | |
+| | `PUT /policy/:day` | The policy from that day on, in the form that `GET` shows |
+| Anyone signed in | `GET /accounts`, `/branches`, `/policy/:day`, `/weeks` | |
+| | `GET /weeks/:monday/shifts` | `?branch_id=`, `?worker_id=` |
+| Manager | `POST /branches/:id/shifts` | `shifts`, each with `worker_id`, `starts_at` and `ends_at`. All are published, or none |
+| | `PUT`, `DELETE /shifts/:id` | For `PUT`, the new hours |
+| Crew | `POST /changes/:id/accept` | |
+| | `POST /requests` | `shift_id` and new `hours`. Leave out `hours` to drop the shift, or `shift_id` to ask for an extra one |
+| | `POST /trades` | `shift_id`, `partner_id`, and for a swap `partner_shift_id`. It's a request that the partner approves |
+| | `POST /clock/in`, `/clock/out` | For `in`, `branch_id` |
+| Crew, manager | `GET /requests` | `?status=` pending, approved, declined or withdrawn |
+| | `POST /requests/:id/approve`, `/decline`, `/withdraw` | |
+| Crew, manager, payroll | `GET /changes` | `?worker_id=` |
+| The worker, payroll | `GET /weeks/:monday/workers/:id` | The statement (below) |
+| | `GET /payslips` | `?monday=` |
+| | `GET /workers/:id/corrections` | |
+| Payroll | `GET /weeks/:monday/unexplained` | |
+| | `POST /workers/:id/settlements` | `starts_at`, `ends_at`, `initiator` (manager or worker), `note` |
+| | `POST /workers/:id/corrections` | `remove` (stretches' ids), `add` (hours), `note` |
+| | `PUT /workers/:id/wage/:day` | `hourly_cents`, from that day on |
+| | `POST /weeks/:monday/close`, `/reopen` | |
+
+A statement has what's `earned` and `paid`, the `matches` of worked stretches to promised shifts, payroll's `settlements`, and the `differences`. Each difference has one of these causes:
+
+| Cause | Initiator | Meaning |
+|-|-|-|
+| `amendment` | manager | A change at short notice |
+| `request` | worker | An approved request or a trade |
+| `not_accepted` | worker | Hours added at short notice, and neither accepted nor worked |
+| `settled_on_manager`, `settled_on_worker` | as payroll found | The clock and the schedule disagreed |
+| `grace`, `meal_break` | | They disagree, within the policy's tolerance |
+| `unexplained` | | They disagree, and the week can't be closed |
+
+## What's proved, and what's only tested
+
+**Proved,** of the rules, for any history that they're given:
+- A week's wages cover each clocked minute once, at its day's wage, and are rounded up by less than a cent.
+- Only a minute that a manager initiated earns a premium. One that the worker last changed earns none, unless payroll finds that a manager overruled it.
+- A promised minute that a manager cancels at short notice earns the policy's percentage. So does one that they add or move, once it's worked. Accepting the change makes no difference to that, and shorter notice never earns less.
+- Deleting a shift and creating it again leaves every minute as an edit would have, if the worker has no other change in between. That holds when both steps are on one day. It also holds days apart, up to the minute's own day, if the deletion is at short notice and the new shift is under 8 hours from the old.
+- A stretch is matched to every promised shift that it overlaps, and is left unmatched only if none is under 8 hours away.
+
+**Only tested:** adding the minutes' premiums up (against a plain model), the grace and breaks, finding the promised shifts, time zones, reading a week from the database, closing, races, and who may call what. A script closes a week of 5,000 workers on the built program.
+
+**Checked by the database on every write:** nobody has two shifts or two stretches at once, a change counts as a worker's only with their approved request, and payslips and the record of changes are never rewritten.
