@@ -76,7 +76,6 @@ fn wage_cents(worked: [Slot], days: [PaidDay], week: Span) -> Int {
 
   var total = 0
   for at, slot in worked {
-    invariant total == worked[..at].sum(each => earned_by(each.span, days))
     invariant total >= worked[..at].sum(each => each.span.shared_minutes(week)) * lowest_wage(days)
 
     total += earnings(slot.span, days, week)

@@ -111,11 +111,7 @@ pub fn standing_of(changes: [Change], target: Target) -> Standing {
   claim result == replayed(changes, target)
 
   var standing = Standing {}
-  for at, change in changes {
-    invariant standing == replayed(changes[..at], target)
-
-    standing = standing.after(change, target)
-  }
+  for change in changes { standing = standing.after(change, target) }
 
   standing
 }

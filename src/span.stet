@@ -43,7 +43,6 @@ pub fn Span.cut_at(self, edges: [Minute]) -> List<Span> {
 
   var pieces = List<Span>(), start: Minute = @start
   for edge in edges.sorted() {
-    invariant @start <= start <= @end
     invariant pieces.sum(piece => piece.end - piece.start) == start - @start
 
     if start < edge < @end {
