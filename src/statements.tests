@@ -31,6 +31,51 @@ test "deleting a shift and creating it again pays the same as editing it" {
   })
 }
 
+test "a call-in on the day has no notice, though the same hours were once posted and withdrawn" {
+  with_chain(chain => {
+    _ = chain.pat.client.put("/workers/{chain.ann.id}/wage/2027-03-01", `{"hourly_cents":1600}`)
+    go_to("02 09:00")
+    shift = "/shifts/{publish(chain.max, chain.north, chain.ann, "22 09:00", "22 17:00")}"
+    for (when, end) in [
+      ("09 09:00", "22 21:00"),
+      ("09 09:01", "22 17:00"),
+      ("22 08:00", "22 21:00"),
+    ] {
+      go_to(when)
+      expect chain.max.client.put(shift, hours_json(chain.north, "22 09:00", end)).status() == 204
+    }
+
+    work([chain.ann], chain.north, "22 09:00", "22 21:00")
+    shown = statement(chain.ann, "22")
+    expect shown.int_at("differences.0.notice_days") == 0
+    expect shown.int_at("differences.0.premium_percent") == 50
+    expect earned(chain.ann, "22") == pay_of(720, 19200, 3200)
+  })
+}
+
+test "deleted hours keep their notice until the chain's midnight" {
+  scene.with_chain_in("America/New_York", chain => {
+    go_to("12 15:00")
+    shifts = [chain.ann, chain.bo].map(
+      worker => publish(chain.max, chain.north, worker, "22 17:00", "22 21:00")
+    )
+
+    // Midnight there is at 04:00 in UTC.
+    go_to("20 23:00")
+    for id in shifts {
+      expect chain.max.client.delete("/shifts/{id}").status() == 204
+    }
+
+    go_to("21 03:59")
+    _ = publish(chain.max, chain.north, chain.ann, "22 17:00", "22 21:00")
+    go_to("21 04:00")
+    _ = publish(chain.max, chain.north, chain.bo, "22 17:00", "22 21:00")
+
+    expect statement(chain.ann, "22").int_at("differences.0.notice_days") == 10
+    expect statement(chain.bo, "22").int_at("differences.0.notice_days") == 1
+  })
+}
+
 test "a request or a trade earns no premium, and an accepted change keeps its own" {
   with_chain(chain => {
     monday = publish(chain.max, chain.north, chain.ann, "22 09:00", "22 17:00")
