@@ -78,9 +78,17 @@ fn model_percent(events: [Event], hour: Int) -> Int {
 
   if last != 0 {
     if last == promised { return 0 }
-    elsewhere = since.find_last_where(event => not [0, last].has(event.schedule[hour])) else 0
+
+    // The notice starts again after the hour was at another branch, or was off when a day ended.
+    var start = 0
+    for index in 1..since.size {
+      was = since[index - 1]
+      is_later_day = was.change.made_on < since[index].change.made_on
+      if was.schedule[hour] != last and (was.schedule[hour] != 0 or is_later_day) { start = index }
+    }
+
     placed =
-      since[elsewhere..].first_where(event => event.schedule[hour] == last) else panic("it's there")
+      since[start..].first_where(event => event.schedule[hour] == last) else panic("it's there")
     return model_rate(placed.change.made_on, [10, 25, 50])
   }
 

@@ -151,3 +151,29 @@ pub proof fn a_late_placement_is_paid(
     }
   }
 }
+
+// A worker who wasn't due at a branch when `day` began had no notice before that day. So working
+// there pays every tier that applies from then, whatever was posted and withdrawn before or since.
+pub proof fn notice_is_never_overstated(
+  earlier: [Change],
+  day: DayNumber,
+  later: [Change],
+  target: Target,
+  branch_id: Int,
+  excuse: Excuse,
+  policy: Policy,
+) {
+  require every change in earlier { change.made_on < day }
+  require every change in later { change.made_on >= day }
+  require replayed(earlier, target).scheduled() != :at(branch_id)
+  require replayed(earlier + later, target).scheduled() == :at(branch_id)
+  require replayed(earlier + later, target).promised != :at(branch_id)
+
+  spec standing = replayed(earlier + later, target)
+  claim every tier in policy.tiers {
+    if target.day - day < tier.under_days {
+      percent_of(judge(standing, :at(branch_id), excuse, target.day, policy))
+        >= if standing.promised == :off { tier.added } else { tier.moved }
+    }
+  }
+}
