@@ -22,7 +22,8 @@ pub data Change {
 // The minute in question, its day, and the last day on which a change to it had full notice.
 pub data Target { minute: Minute, day: DayNumber, deadline: Int }
 
-// A manager put the worker at this branch at short notice.
+// A manager put the worker at this branch at short notice. It outlasts a removal only for the rest
+// of that day, so that a deletion and a creation can be one edit.
 pub data Placement { branch_id: Int, on: DayNumber }
 
 // A manager took the minute away at short notice. `shift` is what it was part of, until that's
@@ -46,6 +47,12 @@ pub fn Standing.scheduled(self) -> Place {
 pub fn Standing.amended_on(self) -> DayNumber? { @removal?.on else @placement?.on }
 
 fn posted_as(place: Place) -> Standing { Standing { posted: place, promised: place } }
+
+// A minute that has been off since an earlier day has lost the notice that it had.
+fn Standing.as_of(self, day: DayNumber) -> Standing {
+  if @removal is some(removal) and removal.on < day { return Standing { ..self, placement: none } }
+  self
+}
 
 fn Standing.after_removal(self, shift: Slot, on: DayNumber, target: Target) -> Standing {
   if not shift.span.has(target.minute) { return self }
@@ -95,7 +102,7 @@ pub fn Standing.after(self, change: Change, target: Target) -> Standing {
   if change.made_on > target.day { return self }
   if change.by == :worker { return @after_request(change, target) }
 
-  var next = self
+  var next = @as_of(change.made_on)
   if change.before is some(shift) { next = next.after_removal(shift, change.made_on, target) }
   if change.after is some(shift) { next = next.after_placement(shift, change, target) }
   next
@@ -114,6 +121,69 @@ pub fn standing_of(changes: [Change], target: Target) -> Standing {
   for change in changes { standing = standing.after(change, target) }
 
   standing
+}
+
+// ## The day from which a placement's notice counts
+
+proof fn removal_is_before(earlier: [Change], day: DayNumber, target: Target) {
+  require every change in earlier { change.made_on < day }
+  claim if replayed(earlier, target).removal is some(removal) { removal.on < day }
+
+  if not earlier.is_empty() { removal_is_before(earlier[..earlier.size - 1], day, target) }
+}
+
+// If the worker wasn't due at a branch when `day` began, only a later change can send them there.
+pub proof fn placement_is_since(
+  earlier: [Change],
+  day: DayNumber,
+  later: [Change],
+  target: Target,
+  branch_id: Int,
+) {
+  require every change in earlier { change.made_on < day }
+  require every change in later { change.made_on >= day }
+  require replayed(earlier, target).scheduled() != :at(branch_id)
+
+  spec standing = replayed(earlier + later, target)
+  claim if standing.as_of(day).placement is some(placement) and placement.branch_id == branch_id {
+    placement.on >= day
+  }
+
+  if later.is_empty() {
+    removal_is_before(earlier, day, target)
+  } else {
+    placement_is_since(earlier, day, later[..later.size - 1], target, branch_id)
+  }
+}
+
+// However often a minute is taken off and put back on one day, it keeps the notice that it had.
+pub proof fn notice_lasts_the_day(
+  earlier: [Change],
+  day: DayNumber,
+  edits: [Change],
+  target: Target,
+) {
+  require target.deadline < day
+  require replayed(earlier, target).scheduled() != :off
+  require replayed(earlier, target).amended_on() is not none
+  require every edited in edits {
+    edited.by == :manager
+      and edited.made_on == day
+      and [:off, replayed(earlier, target).scheduled()].has(
+        span.place_in(edited.after, target.minute)
+      )
+  }
+
+  spec standing = replayed(earlier + edits, target)
+  claim if standing.scheduled() != :off {
+    standing.amended_on() == replayed(earlier, target).amended_on()
+  }
+
+  claim standing.as_of(day).placement == replayed(earlier, target).placement
+
+  if not edits.is_empty() {
+    notice_lasts_the_day(earlier, day, edits[..edits.size - 1], target)
+  }
 }
 
 // ## Deleting a shift and creating it again
@@ -138,6 +208,25 @@ pub spec fn is_recreation(
         and old_shift.span.is_near(new_shift.span)))
 }
 
+// Whether the minute had been added or moved, and the two steps leave it off overnight, without
+// then moving it to another branch.
+spec fn loses_notice(
+  standing: Standing,
+  deletion: Change,
+  creation: Change,
+  minute: Minute,
+) -> Bool {
+  placement = standing.placement else return false
+  deletion.made_on < creation.made_on
+    and span.place_in(deletion.before, minute) != :off
+    and [:off, Place.at(placement.branch_id)].has(span.place_in(creation.after, minute))
+}
+
+// Whether the two agree on everything but the notice of an added or moved minute.
+pub spec fn are_alike(a: Standing, b: Standing) -> Bool {
+  a.scheduled() == b.scheduled() and a == Standing { ..b, placement: a.placement }
+}
+
 pub proof fn recreating_is_editing(
   earlier: [Change],
   deletion: Change,
@@ -147,10 +236,46 @@ pub proof fn recreating_is_editing(
   target: Target,
 ) {
   require is_recreation(deletion, creation, amendment, target)
-  claim replayed(earlier + [deletion, creation] + later, target)
-    == replayed(earlier + [amendment] + later, target)
+
+  spec recreated = replayed(earlier + [deletion, creation] + later, target)
+  spec edited = replayed(earlier + [amendment] + later, target)
+  claim are_alike(recreated, edited)
+  claim recreated == edited
+    or loses_notice(replayed(earlier, target), deletion, creation, target.minute)
 
   if not later.is_empty() {
     recreating_is_editing(earlier, deletion, creation, amendment, later[..later.size - 1], target)
+  }
+}
+
+// A minute that's deleted and comes back is left as if its shift had been edited to `rest`, which
+// doesn't have it, and back, on the same two days.
+pub proof fn recreating_is_editing_away_and_back(
+  earlier: [Change],
+  deletion: Change,
+  creation: Change,
+  rest: Slot,
+  later: [Change],
+  target: Target,
+) {
+  require deletion.by == :manager and deletion.after is none
+  require creation.by == :manager and creation.before is none and creation.made_on <= target.day
+  require span.place_in(deletion.before, target.minute) != :off
+  require span.place_in(creation.after, target.minute) != :off
+  require not rest.span.has(target.minute)
+
+  spec edits = [Change { ..deletion, after: rest }, Change { ..creation, before: rest }]
+  claim replayed(earlier + [deletion, creation] + later, target)
+    == replayed(earlier + edits + later, target)
+
+  if not later.is_empty() {
+    recreating_is_editing_away_and_back(
+      earlier,
+      deletion,
+      creation,
+      rest,
+      later[..later.size - 1],
+      target,
+    )
   }
 }

@@ -176,4 +176,33 @@ pub proof fn notice_is_never_overstated(
         >= if standing.promised == :off { tier.added } else { tier.moved }
     }
   }
+
+  promise.placement_is_since(earlier, day, later, target, branch_id)
+}
+
+// Even days apart, deleting and creating is judged as one edit, unless the minute ends up added or
+// moved.
+pub proof fn recreating_pays_as_editing(
+  earlier: [Change],
+  deletion: Change,
+  creation: Change,
+  amendment: Change,
+  later: [Change],
+  target: Target,
+  actual: Place,
+  excuse: Excuse,
+  policy: Policy,
+) {
+  require promise.is_recreation(deletion, creation, amendment, target)
+
+  spec recreated = replayed(earlier + [deletion, creation] + later, target)
+  spec edited = replayed(earlier + [amendment] + later, target)
+  claim if deletion.made_on == creation.made_on
+      or edited.scheduled() == :off
+      or edited.scheduled() == edited.promised {
+    judge(recreated, actual, excuse, target.day, policy)
+      == judge(edited, actual, excuse, target.day, policy)
+  }
+
+  promise.recreating_is_editing(earlier, deletion, creation, amendment, later, target)
 }
