@@ -98,6 +98,13 @@ fn Standing.after_request(self, change: Change, target: Target) -> Standing {
 }
 
 pub fn Standing.after(self, change: Change, target: Target) -> Standing {
+  // The schedule follows each change that's made to it in time.
+  spec was = span.place_in(change.before, target.minute)
+  spec now = span.place_in(change.after, target.minute)
+  claim if change.made_on <= target.day and (was == :off or was == @scheduled()) {
+    result.scheduled() == if now == was { @scheduled() } else { now }
+  }
+
   // A day that's over is left alone, as its week may be closed.
   if change.made_on > target.day { return self }
   if change.by == :worker { return @after_request(change, target) }

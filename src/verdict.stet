@@ -47,6 +47,11 @@ pub fn judge(
     percent_of(result) == policy.percent(kind_of(standing.promised, actual), day - on)
   }
 
+  // A minute that's scheduled and worked as promised earns nothing, however it got there.
+  claim if actual != :off and actual == standing.scheduled() and actual == standing.promised {
+    percent_of(result) == 0
+  }
+
   // Time that was worked off the schedule, and has no excuse, is put before payroll.
   claim if actual != :off and actual != standing.scheduled() and excuse == :nothing {
     result?.cause == :unexplained
