@@ -68,6 +68,35 @@ test "a closed week stays as it is, and reopening it pays only the difference" {
   })
 }
 
+test "a payslip with too low a premium stays, and reopening its week pays the rest" {
+  with_chain(chain => {
+    go_to("09 09:00")
+    withdrawn = publish(chain.max, chain.north, chain.ann, "22 00:00", "23 00:00")
+    _ = chain.max.client.delete("/shifts/{withdrawn}")
+    go_to("22 08:00")
+    _ = publish(chain.max, chain.north, chain.ann, "22 17:00", "22 21:00")
+    work([chain.ann], chain.north, "22 17:00", "22 21:00")
+    go_to("29 09:00")
+
+    // The week was closed with the call-in paid at 10%, which no route would do.
+    expect not is_refused("insert into week values ('2027-03-22', true)")
+    expect not is_refused("""
+      insert into payslip (monday, worker_id, worked_minutes, wage_cents, premium_cents, issued_by)
+      values ('2027-03-22', {chain.ann.id}, 240, 4800, 480, {chain.pat.id})
+      """)
+    issued = chain.ann.client.get("/payslips").json_at("items.0")
+    expect statement(chain.ann, "22").int_at("paid.premium_cents") == 480
+    expect earned(chain.ann, "22").premium_cents == 2400
+
+    _ = chain.pat.client.post("/weeks/2027-03-22/reopen", "")
+    expect close_week(chain.pat, "22").int_at("payslips") == 1
+    payslips = chain.ann.client.get("/payslips")
+    expect payslips.json_at("items.0") == issued
+    expect payslips.json_at("items.1.due")
+      == `{"worked_minutes":0,"wage_cents":0,"premium_cents":1920}`
+  })
+}
+
 test "when two closings and a settlement race, the week is paid once, as it ends up" {
   with_chain(chain => {
     leave_early(chain)
