@@ -12,7 +12,17 @@ Every clocked minute earns the worker's wage. A minute that a manager changed at
 | 2 to 6 | 25% | 50% | 25% |
 | 0 or 1 | 50% | 100% | 50% |
 
-A shift that's moved to other hours has some minutes cut and some added. Clocking up to 5 minutes off the schedule, or out for a break of up to 35, needs no explanation. [NOTES.md](NOTES.md) has the open questions and the finer rules.
+A shift that's moved to other hours has some minutes cut and some added. Clocking up to 5 minutes off the schedule, or out for a break of up to 35, needs no explanation. Accepting a change never gives up its premium.
+
+When a manager puts back a minute that has been off the schedule since an earlier day, whether by an edit or a deletion, the notice for its added or moved premium counts from the day that it's put back. A minute that's taken off and put back on one calendar day keeps the notice that it had.
+
+Deleting a shift and creating it again pays the same as editing it, within these limits:
+- On one day, it always pays as one edit.
+- Days apart, hours that end up as promised still earn nothing, and cuts are paid as one edit on the later day. If the new shift is 8 hours or more from the old, it's another shift, and the cut counts from the deletion.
+- Added or moved hours that come back on a later day pay the same as editing them away and back on those two days.
+- A deletion with full notice is final, so hours that come back at short notice count as added.
+
+[NOTES.md](NOTES.md) has the finer rules.
 
 ## Running it
 
@@ -85,8 +95,10 @@ A statement has what's `earned` and `paid`, the `matches` of worked stretches to
 **Proved,** of the rules, for any history that they're given:
 - A week's wages cover each clocked minute once, at its day's wage, and are rounded up by less than a cent.
 - Only a minute that a manager initiated earns a premium. One that the worker last changed earns none, unless payroll finds that a manager overruled it.
-- A promised minute that a manager cancels at short notice earns the policy's percentage. So does one that they add or move, once it's worked. Accepting the change makes no difference to that, and shorter notice never earns less.
-- Deleting a shift and creating it again leaves every minute as an edit would have, if the worker has no other change in between. That holds when both steps are on one day. It also holds days apart, up to the minute's own day, if the deletion is at short notice and the new shift is under 8 hours from the old.
+- A promised minute that a manager cancels at short notice earns the policy's percentage. Accepting the change makes no difference to that, and shorter notice never earns less.
+- A minute that a manager adds or moves at short notice earns the policy's percentage once it's worked, accepted or not. If the worker wasn't due at that branch when a day began, it earns at least the percentage for that day's notice, whatever was posted and withdrawn earlier. If it's taken off and put back at the same branch on one day, it keeps its notice.
+- A minute that's scheduled and worked as promised earns no premium.
+- Deleting a shift and creating it again, with no other change for that worker in between, is paid as follows. On one day, every minute is as one edit would have left it. Days apart, up to the minute's own day, a minute that comes back is as if it had been edited away and back on those days. One that ends up cut or as promised is judged as one edit on the later day, if the deletion is at short notice and the new shift is under 8 hours from the old.
 - A stretch is matched to every promised shift that it overlaps, and is left unmatched only if none is under 8 hours away.
 
 **Only tested:** adding the minutes' premiums up (against a plain model), the grace and breaks, finding the promised shifts, time zones, reading a week from the database, closing, races, and who may call what. A script closes a week of 5,000 workers on the built program.
