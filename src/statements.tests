@@ -1,3 +1,4 @@
+import json
 import keys { KeyChecks }
 import server/scenarios { start, kill }
 import ./scene {
@@ -10,6 +11,22 @@ with Keys, KeyChecks = fake_keys()
 
 fn pay_of(worked_minutes: Int, wage_cents: Int, premium_cents: Int) -> Pay {
   Pay { worked_minutes, wage_cents, premium_cents }
+}
+
+fn set_wage(chain: Chain, from_day: Str, hourly_cents: Int) {
+  body = json.object().put("hourly_cents", hourly_cents).finish()
+  expect chain.pat.client.put("/workers/{chain.ann.id}/wage/2027-03-{from_day}", body).status()
+    == 204
+}
+
+fn delete_at(chain: Chain, when: Str, shift_id: Int) {
+  go_to(when)
+  expect chain.max.client.delete("/shifts/{shift_id}").status() == 204
+}
+
+fn accept_latest(worker: Person) {
+  change = worker.client.get("/changes").int_at("items.0.id")
+  expect worker.client.post("/changes/{change}/accept", "").status() == 204
 }
 
 test "deleting a shift and creating it again pays the same as editing it" {
@@ -170,5 +187,76 @@ test "each day of a week is priced by its own policy" {
     expect scene.admin().put("/policy/2027-03-05", generous).status() == 204
     _ = publish(chain.max, chain.north, chain.ann, "04 23:00", "05 01:00")
     expect earned(chain.ann, "01").premium_cents == 300 + 2400
+  })
+}
+
+test "a deleted shift that began on Sunday earns its Monday hours in Monday's week" {
+  with_chain(chain => {
+    set_wage(chain, "01", 1600)
+    delete_at(chain, "21 12:00", publish(chain.max, chain.north, chain.ann, "21 22:00", "22 06:00"))
+    go_to("23 09:00")
+    expect earned(chain.ann, "15") == pay_of(0, 0, 3200)
+    expect earned(chain.ann, "22") == pay_of(0, 0, 9600)
+  })
+}
+
+// These are the earliest and the latest shifts that can bear on a week.
+test "a shift that's created again, wholly outside a week, dates that week's cut" {
+  with_chain(chain => {
+    early = publish(chain.max, chain.north, chain.ann, "21 00:01", "22 00:01")
+    late = publish(chain.max, chain.north, chain.bo, "21 23:59", "22 23:59")
+    for id in [early, late] { delete_at(chain, "10 09:00", id) }
+
+    go_to("18 09:00")
+    _ = publish(chain.max, chain.north, chain.ann, "19 16:02", "20 16:02")
+    _ = publish(chain.max, chain.north, chain.bo, "23 07:58", "23 12:00")
+
+    // Each has one minute in that week, which is cut at 50% and not at 20%.
+    expect earned(chain.ann, "22").premium_cents == 10
+    expect earned(chain.bo, "15").premium_cents == 10
+  })
+}
+
+test "added hours that are withdrawn earn a cut's premium only if they were accepted" {
+  with_chain(chain => {
+    set_wage(chain, "01", 1600)
+    go_to("17 09:00")
+    anns = publish(chain.max, chain.north, chain.ann, "22 17:00", "22 21:00")
+    bos = publish(chain.max, chain.north, chain.bo, "22 17:00", "22 21:00")
+    accept_latest(chain.ann)
+    for id in [anns, bos] { delete_at(chain, "22 08:00", id) }
+
+    go_to("23 09:00")
+    expect earned(chain.ann, "22") == pay_of(0, 0, 6400)
+    expect earned(chain.bo, "22") == pay_of(0, 0, 0)
+  })
+}
+
+test "an acceptance counts until the chain's midnight" {
+  scene.with_chain_in("America/New_York", chain => {
+    go_to("17 15:00")
+    for worker in [chain.ann, chain.bo] {
+      _ = publish(chain.max, chain.north, worker, "22 17:00", "22 21:00")
+    }
+
+    // Neither came. Midnight there is at 04:00 in UTC.
+    go_to("23 03:59")
+    accept_latest(chain.ann)
+    go_to("23 04:00")
+    accept_latest(chain.bo)
+    expect statement(chain.ann, "22").text_at("differences.0.cause") == "unexplained"
+    expect statement(chain.bo, "22").text_at("differences.0.cause") == "not_accepted"
+  })
+}
+
+test "a premium is priced at the wage of its own day" {
+  with_chain(chain => {
+    set_wage(chain, "01", 1600)
+    set_wage(chain, "24", 2000)
+    wednesday = publish(chain.max, chain.north, chain.ann, "24 09:00", "24 17:00")
+
+    delete_at(chain, "24 08:00", wednesday)
+    expect earned(chain.ann, "22").premium_cents == 16_000
+    expect statement(chain.ann, "22").int_at("differences.0.hourly_cents") == 2000
   })
 }
