@@ -24,6 +24,7 @@ None.
 - Time that has passed can't be rescheduled. So a shift that has begun can be shortened or extended, but not deleted.
 - A shift, a stretch that payroll adds, or a settlement is 24 hours at most, and dates are in the years 2000 to 2999.
 - Clocking in rounds down to the minute, and clocking out rounds up. A stretch that's still open is paid up to now.
+- The grace covers an unbroken difference only if all of it fits, even where it runs past midnight or into another week.
 - Breaks are unpaid. Minutes in a break or the grace earn no premium, unless payroll settles them on a manager.
 - A difference that's settled on a manager is priced as an amendment on the day. A settlement lapses for minutes whose clocked place is then corrected.
 - A statement takes the rest of the week to go as it's scheduled, so it shows premiums that are still to come, but only wages for time clocked.

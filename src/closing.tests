@@ -38,6 +38,16 @@ test "payroll closes a week once it's over and explained" {
   })
 }
 
+test "six minutes off the schedule hold up both weeks, though each has only three" {
+  with_chain(chain => {
+    work([chain.ann], chain.north, "07 23:57", "08 00:03")
+    go_to("16 09:00")
+    for monday in ["01", "08"] {
+      expect close_week(chain.pat, monday).text_at("code") == "unexplained"
+    }
+  })
+}
+
 test "a closed week stays as it is, and reopening it pays only the difference" {
   with_chain(chain => {
     leave_early(chain)

@@ -34,11 +34,29 @@ fn History.edges(self) -> List<Minute> {
   edges
 }
 
-pub fn History.pieces_of(self, day: Day) -> List<Piece> {
+// The day, and as much on either side as the grace could cover.
+fn Day.surroundings(self) -> Span {
+  Span { start: @span.start - @policy.grace_minutes, end: @span.end + @policy.grace_minutes }
+}
+
+// The day of a minute in the surroundings.
+fn Day.number_at(self, minute: Int) -> DayNumber {
+  if minute < @span.start {
+    @number - 1
+  } else if minute < @span.end {
+    @number
+  } else {
+    @number + 1
+  }
+}
+
+// Each day has its own policy, so a piece outside this one is only good for its `whereabouts`.
+fn History.pieces_in(self, during: Span, day: Day) -> List<Piece> {
   deadline = day.number - day.policy.full_notice_days()
-  day.span.cut_at(@edges()).map(piece => {
+  during.cut_at(@edges() + [day.span.start, day.span.end]).map(piece => {
     minute = piece.start
-    standing = promise.standing_of(@changes, Target { minute, day: day.number, deadline })
+    standing =
+      promise.standing_of(@changes, Target { minute, day: day.number_at(minute), deadline })
     clocked = span.place_in(@worked.first_where(slot => slot.span.has(minute)), minute)
     Piece {
       span: piece,
@@ -46,6 +64,21 @@ pub fn History.pieces_of(self, day: Day) -> List<Piece> {
       actual: if minute < @now { clocked } else { standing.scheduled() },
     }
   })
+}
+
+pub fn History.pieces_of(self, day: Day) -> List<Piece> { @pieces_in(day.span, day) }
+
+// Where the worker was due, and where they were.
+fn Piece.whereabouts(self) -> (Place, Place) { (@standing.scheduled(), @actual) }
+
+// All of the time around a piece that has the same whereabouts. The grace goes by this, so that it
+// can't excuse a long absence a piece at a time, or start again at midnight.
+fn run_around(pieces: [Piece], at: Int) -> Span {
+  whereabouts = pieces[at].whereabouts()
+  var first = at, last = at
+  while first > 0 and pieces[first - 1].whereabouts() == whereabouts { first -= 1 }
+  while last + 1 < pieces.size and pieces[last + 1].whereabouts() == whereabouts { last += 1 }
+  Span { start: pieces[first].span.start, end: pieces[last].span.end }
 }
 
 // Whether the worker clocked out before this time off, and was back soon enough.
@@ -56,18 +89,16 @@ fn History.is_break(self, off: Span, policy: Policy) -> Bool {
   back - left <= policy.break_minutes
 }
 
-// `run` is all of the time around the piece in which the schedule and the clock are as in it. The
-// tolerances go by that, so that they can't excuse a long absence a piece at a time.
-fn History.excuse(self, piece: Piece, run: Span, policy: Policy) -> Excuse {
+fn History.excuse(self, pieces: [Piece], at: Int, policy: Policy) -> Excuse {
+  piece = pieces[at]
   settled = @settlements.last_where(settlement => {
     settlement.span.has(piece.span.start)
-      and settlement.scheduled == piece.standing.scheduled()
-      and settlement.actual == piece.actual
+      and (settlement.scheduled, settlement.actual) == piece.whereabouts()
   })
 
   if settled is some(settlement) { return :settled(settlement.by) }
-  if piece.actual == :off and @is_break(run, policy) { return :meal_break }
-  if run.minutes() <= policy.grace_minutes { :grace } else { :nothing }
+  if piece.actual == :off and @is_break(piece.span, policy) { return :meal_break }
+  if run_around(pieces, at).minutes() <= policy.grace_minutes { :grace } else { :nothing }
 }
 
 fn add_or_extend(edit differences: List<Difference>, next: Difference) {
@@ -83,22 +114,21 @@ fn add_or_extend(edit differences: List<Difference>, next: Difference) {
 // The day's differences, in order of time.
 pub fn History.differences_on(self, day: Day) -> List<Difference> {
   var differences = List<Difference>()
-  pieces = @pieces_of(day)
-  for alike in pieces.chunks_by(piece => (piece.standing.scheduled(), piece.actual)) {
-    run = Span { start: alike[0].span.start, end: alike[alike.size - 1].span.end }
-    for piece in alike {
-      Piece { span: during, standing, actual } = piece
-      excuse = @excuse(piece, run, day.policy)
-      judged = verdict.judge(standing, actual, excuse, day.number, day.policy) else continue
-      places = Places {
-        posted: standing.posted,
-        promised: verdict.expected(standing, actual),
-        scheduled: standing.scheduled(),
-        actual,
-      }
+  pieces = @pieces_in(day.surroundings(), day)
+  for at, piece in pieces {
+    Piece { span: during, standing, actual } = piece
+    if not day.span.has(during.start) { continue }
 
-      add_or_extend(edit differences, Difference { span: during, places, verdict: judged })
+    excuse = @excuse(pieces, at, day.policy)
+    judged = verdict.judge(standing, actual, excuse, day.number, day.policy) else continue
+    places = Places {
+      posted: standing.posted,
+      promised: verdict.expected(standing, actual),
+      scheduled: standing.scheduled(),
+      actual,
     }
+
+    add_or_extend(edit differences, Difference { span: during, places, verdict: judged })
   }
 
   differences

@@ -1,4 +1,4 @@
-import ./example { amended, at, hours, north, posted, south, whole_day }
+import ./example { amended, at, hours, north, posted, south, today, whole_day }
 import ./policy { Kind }
 import ./verdict { Cause }
 
@@ -64,4 +64,36 @@ test "what's left of a settled difference is still unexplained, however short" {
 
 test "nobody is absent from the part of a shift that's still to come" {
   expect summary(History { ..nine_to_five([]), now: at(10) }) == [(60, :cut, :unexplained)]
+}
+
+test "lateness that runs past midnight is one difference to the grace" {
+  tomorrow = Day { ..whole_day(), number: today + 1, span: hours(24, 48).span }
+  history = History {
+    changes: [posted(clocked(at(23, 57), at(30)))],
+    worked: [clocked(at(24, each(2, 3)), at(30))],
+    now: at(48),
+  }
+
+  cause: Cause = if history.worked[0].span.start == at(24, 2) { :grace } else { :unexplained }
+  for day in [whole_day(), tomorrow] {
+    expect history.differences_on(day).map(each => each.verdict.cause) == [cause]
+  }
+}
+
+test "a long absence has no grace for its few minutes on the other side of midnight" {
+  for (shift, minutes) in [(clocked(at(-8), at(0, 5)), 5), (clocked(at(23, 59), at(30)), 1)] {
+    expect summary(History { changes: [posted(shift)], now: at(48) })
+      == [(minutes, :cut, :unexplained)]
+  }
+}
+
+test "the grace goes by tomorrow's schedule as it was left tomorrow" {
+  (shift, shorter) = (clocked(at(16), at(26)), clocked(at(16), at(24, 2)))
+  history = History {
+    changes: [posted(shift), amended(-1, shift, shorter)],
+    worked: [clocked(at(16), at(23, 58))],
+    now: at(48),
+  }
+
+  expect summary(history) == [(2, :cut, :grace)]
 }
