@@ -20,7 +20,8 @@ pub fn add_routes(edit router: http.Router<Text>) {
   router.with(timesheets.limits(), group => { group.change("POST /weeks/:monday/close", close) })
 }
 
-// Fails if a closed week has a day from `first` to `last`.
+// Fails if a closed week has a day from `first` to `last`. The database would refuse the write
+// anyway, but this tells the caller why.
 pub fn check_open(edit tx: Tx, first: Date, last: Date?) {
   closed = tx.one<Date>("""
     select monday from {access.weeks()}
@@ -34,6 +35,7 @@ pub fn check_open(edit tx: Tx, first: Date, last: Date?) {
 
 // Clocking and scheduling only alter the present and the future, so they never look for a closed
 // week. This wait is far longer than one of those requests can take, so none is still under way.
+// It can't be under the half hour that the database's own rule waits.
 const closing_delay = 1h
 
 data NewPayslip is Row { monday: Date, worker_id: Int, due: Pay, issued_by: Int }

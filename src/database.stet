@@ -227,5 +227,79 @@ pub Migrations is db.Schema {
       "shift_change",
       "(new.shift_id, new.request_id) is not distinct from (old.shift_id, old.request_id)",
     ),
+    db_rules.on_update("time_zone_is_final", "chain", "false").ignorable(),
+    db_rules.on_delete("time_zone_is_kept", "chain", "false").ignorable(),
+    // The colon has Postgres read a name such as CET as a zone, and not as a fixed offset.
+    db.step(
+      "create_midnight",
+      """
+        create function chain_midnight(day date) returns timestamptz language sql stable
+          return (select day::timestamp at time zone (':' || time_zone) from chain)
+        """,
+    ).ignorable(),
+    // These are triggers of our own, since all who write under one of db_rules' would take turns,
+    // and clocking would then make a closing start again. For the same reason, a write about the
+    // last half hour or later doesn't read `week`. No week that recent can be closed.
+    db.step(
+      "fix_closed_weeks",
+      """
+        create function check_week_is_over() returns trigger language plpgsql as $$
+        begin
+          if chain_midnight(new.monday + 7) > now() - interval '30 minutes' then
+            raise check_violation using message = 'that week is not over';
+          end if;
+          return null;
+        end $$;
+        create trigger closed_week_is_over after insert or update on week
+          for each row when (new.is_closed) execute function check_week_is_over();
+
+        create function check_open(altered tstzmultirange) returns void language plpgsql as $$
+        begin
+          if not altered && tstzrange(null, now() - interval '30 minutes') then return; end if;
+          if exists (
+            select 1 from week
+            where is_closed and altered && tstzrange(chain_midnight(monday), chain_midnight(monday + 7))
+          ) then
+            raise check_violation using message = 'that alters a closed week';
+          end if;
+        end $$;
+
+        create function check_span_is_open() returns trigger language plpgsql as $$
+        declare
+          was tstzmultirange := tstzmultirange();
+          becomes tstzmultirange := tstzmultirange();
+        begin
+          if tg_op <> 'INSERT' then was := multirange(tstzrange(old.starts_at, old.ends_at)); end if;
+          if tg_op <> 'DELETE' then becomes := multirange(tstzrange(new.starts_at, new.ends_at)); end if;
+          if to_jsonb(old) - 'ends_at' = to_jsonb(new) - 'ends_at' then
+            perform check_open((was - becomes) + (becomes - was));
+          else
+            perform check_open(was + becomes);
+          end if;
+          return null;
+        end $$;
+        create constraint trigger closed_stretch_is_fixed after insert or update or delete on stretch
+          initially deferred for each row execute function check_span_is_open();
+        create constraint trigger closed_settlement_is_fixed
+          after insert or update or delete on settlement
+          initially deferred for each row execute function check_span_is_open();
+
+        create function check_terms_are_open() returns trigger language plpgsql as $$
+        begin
+          perform check_open(
+            multirange(tstzrange(chain_midnight(least(old.from_day, new.from_day)), null)));
+          return null;
+        end $$;
+        create constraint trigger closed_policy_is_fixed after insert or update or delete on policy
+          initially deferred for each row execute function check_terms_are_open();
+        create constraint trigger closed_wage_is_fixed after update or delete on wage
+          initially deferred for each row execute function check_terms_are_open();
+
+        -- A new worker's starting wage has no first day, and alters nothing that was paid.
+        create constraint trigger closed_week_gains_no_wage after insert on wage
+          initially deferred for each row when (new.from_day <> '0001-01-01')
+          execute function check_terms_are_open()
+        """,
+    ).ignorable(),
   ]
 }

@@ -44,6 +44,9 @@ fn add_routes(edit router: http.Router<Text>) {
 fn keep_time_zone(name: Str) {
   recorded = db.transaction(tx => {
     tx.execute("insert into {access.chain()} (time_zone) values ({name}) on conflict do nothing")
+
+    // The rules on closed weeks need Postgres to know the zone too. This fails if it doesn't.
+    _ = tx.one<Moment?>("select current_date::timestamp at time zone (':' || {name})")
     tx.one<Text>("select time_zone from {access.chain()}")
   })
 

@@ -81,9 +81,9 @@ pub fn with_chain_in(zone: Str, scene: fn(Chain)) {
 // Times are in March 2027 and in UTC, so "22 09:00" is nine o'clock on Monday the 22nd.
 pub fn stamp(when: Str) -> Text { "2027-03-{when.replace(" ", "T")}:00Z" }
 
-pub fn go_to(when: Str) {
-  move_clock((time.parse(stamp(when)) else panic("it's a time")) - Clock.now())
-}
+pub fn moment(when: Str) -> Moment { time.parse(stamp(when)) else panic("it's a time") }
+
+pub fn go_to(when: Str) { move_clock(moment(when) - Clock.now()) }
 
 pub fn times(start: Str, end: Str) -> json.Writer {
   json.object().put("starts_at", stamp(start)).put("ends_at", stamp(end))
