@@ -1,6 +1,7 @@
 // Compares one worker's day with what was posted, scheduled and clocked. The day is cut wherever
 // any of those starts or ends, so that one minute can speak for each piece.
 import time { DayNumber }
+import ./minutes { actual_at, standing_at }
 import ./policy { Policy }
 import ./promise { Change, Initiator, Standing, Target }
 import ./span { Minute, Place, Slot, Span }
@@ -17,20 +18,45 @@ pub data History {
   now: Minute,  // Later minutes are taken to go as they're scheduled.
 }
 
-pub data Day { number: DayNumber, span: Span, policy: Policy }
+// There's a day before it, and a day after.
+pub data Day { number: DayNumber, span: Span, policy: Policy } where 0 < number < 2_932_896
 
 pub data Piece { span: Span, standing: Standing, actual: Place }
 
 pub data Places { posted: Place, promised: Place, scheduled: Place, actual: Place }
 pub data Difference { span: Span, places: Places, verdict: Verdict }
 
+// Whether `test` holds wherever a shift, a stretch or a settlement starts or ends, and now.
+spec fn History.all_edges(self, test: fn(Minute) -> Bool) -> Bool {
+  test(@now)
+    and (every slot in @worked { test(slot.span.start) and test(slot.span.end) })
+    and (every each in @settlements { test(each.span.start) and test(each.span.end) })
+    and (every change in @changes {
+      if change.before is some(shift) { test(shift.span.start) and test(shift.span.end) }
+    })
+    and every change in @changes {
+      if change.after is some(shift) { test(shift.span.start) and test(shift.span.end) }
+    }
+}
+
+// Whether nothing starts or ends inside the span, so that its first minute can speak for it.
+spec fn History.is_uniform(self, during: Span, day: Day) -> Bool {
+  not during.start < day.span.start < during.end
+    and not during.start < day.span.end < during.end
+    and @all_edges(edge => not during.start < edge < during.end)
+}
+
 fn History.edges(self) -> List<Minute> {
-  var spans = @worked.map(slot => slot.span) + @settlements.map(settlement => settlement.span)
-  spans += @changes.filter_map(change => change.before?.span)
-  spans += @changes.filter_map(change => change.after?.span)
+  claim @all_edges(edge => result.has(edge))
 
   var edges: List<Minute> = [@now]
-  for each in spans { edges.extend([each.start, each.end]) }
+  for slot in @worked { edges.extend([slot.span.start, slot.span.end]) }
+  for each in @settlements { edges.extend([each.span.start, each.span.end]) }
+  for change in @changes {
+    if change.before is some(shift) { edges.extend([shift.span.start, shift.span.end]) }
+    if change.after is some(shift) { edges.extend([shift.span.start, shift.span.end]) }
+  }
+
   edges
 }
 
@@ -50,20 +76,47 @@ fn Day.number_at(self, minute: Int) -> DayNumber {
   }
 }
 
+spec fn History.is_true_of_each_minute(self, piece: Piece, day: Day) -> Bool {
+  every minute in piece.span.start..piece.span.end {
+    standing_at(self, day, minute) == piece.standing
+      and actual_at(self, day, minute) == piece.actual
+  }
+}
+
+fn History.piece(self, during: Span, day: Day, deadline: Int) -> Piece {
+  proved require deadline == day.number - day.policy.full_notice_days()
+  claim result.span == during
+  claim if @is_uniform(during, day) { @is_true_of_each_minute(result, day) }
+
+  minute = during.start
+  target = Target { minute, day: day.number_at(minute), deadline }
+  standing = promise.standing_of(@changes, target)
+  clocked = span.place_in(@worked.first_where(slot => slot.span.has(minute)), minute)
+
+  prove every other in during.start..during.end {
+    if @is_uniform(during, day) { standing_at(self, day, other) == standing }
+  } by {
+    promise.standing_is_shared(@changes, target, Target { ..target, minute: other })
+  }
+
+  Piece {
+    span: during,
+    standing,
+    actual: if minute < @now { clocked } else { standing.scheduled() },
+  }
+}
+
 // Each day has its own policy, so a piece outside this one is only good for its `whereabouts`.
 fn History.pieces_in(self, during: Span, day: Day) -> List<Piece> {
+  claim span.are_tiles(result.map(piece => piece.span), during)
+  claim every piece in result {
+    @is_uniform(piece.span, day) and @is_true_of_each_minute(piece, day)
+  }
+
   deadline = day.number - day.policy.full_notice_days()
-  during.cut_at(@edges() + [day.span.start, day.span.end]).map(piece => {
-    minute = piece.start
-    standing =
-      promise.standing_of(@changes, Target { minute, day: day.number_at(minute), deadline })
-    clocked = span.place_in(@worked.first_where(slot => slot.span.has(minute)), minute)
-    Piece {
-      span: piece,
-      standing,
-      actual: if minute < @now { clocked } else { standing.scheduled() },
-    }
-  })
+  spans = during.cut_at(@edges() + [day.span.start, day.span.end])
+  prove every each in spans { @is_uniform(each, day) }
+  spans.map(each => @piece(each, day, deadline))
 }
 
 pub fn History.pieces_of(self, day: Day) -> List<Piece> { @pieces_in(day.span, day) }

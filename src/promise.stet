@@ -4,7 +4,7 @@
 import json { Json }
 import sql { Row }
 import time { DayNumber }
-import ./span { Minute, Place, Slot, Span }
+import ./span { Place, Slot, Span }
 
 pub type Initiator = manager | worker
 pub Initiator is Json
@@ -20,7 +20,7 @@ pub data Change {
 }
 
 // The minute in question, its day, and the last day on which a change to it had full notice.
-pub data Target { minute: Minute, day: DayNumber, deadline: Int }
+pub data Target { minute: Int, day: DayNumber, deadline: Int }
 
 // A manager put the worker at this branch at short notice. It outlasts a removal only for the rest
 // of that day, so that a deletion and a creation can be one edit.
@@ -130,6 +130,19 @@ pub fn standing_of(changes: [Change], target: Target) -> Standing {
   standing
 }
 
+// Two minutes that no shift has ever told apart have the same standing.
+pub proof fn standing_is_shared(changes: [Change], a: Target, b: Target) {
+  require a.day == b.day and a.deadline == b.deadline
+  require every change in changes {
+    span.place_in(change.before, a.minute) == span.place_in(change.before, b.minute)
+      and span.place_in(change.after, a.minute) == span.place_in(change.after, b.minute)
+  }
+
+  claim replayed(changes, a) == replayed(changes, b)
+
+  if not changes.is_empty() { standing_is_shared(changes[..changes.size - 1], a, b) }
+}
+
 // ## The day from which a placement's notice counts
 
 proof fn removal_is_before(earlier: [Change], day: DayNumber, target: Target) {
@@ -217,12 +230,7 @@ pub spec fn is_recreation(
 
 // Whether the minute had been added or moved, and the two steps leave it off overnight, without
 // then moving it to another branch.
-spec fn loses_notice(
-  standing: Standing,
-  deletion: Change,
-  creation: Change,
-  minute: Minute,
-) -> Bool {
+spec fn loses_notice(standing: Standing, deletion: Change, creation: Change, minute: Int) -> Bool {
   placement = standing.placement else return false
   deletion.made_on < creation.made_on
     and span.place_in(deletion.before, minute) != :off

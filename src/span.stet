@@ -37,13 +37,32 @@ pub fn Span.is_near(self, other: Span) -> Bool {
   @gap_to(other) < night_minutes
 }
 
-// Cuts the span at each of `edges` that's inside it. The pieces are in order, and none is empty.
+// Whether the pieces fill the whole, in order, with no gap or overlap, and none is empty.
+pub spec fn are_tiles(pieces: [Span], whole: Span) -> Bool {
+  if pieces.is_empty() { return whole.start == whole.end }
+  pieces[0].start == whole.start
+    and pieces[pieces.size - 1].end == whole.end
+    and (every piece in pieces { whole.start <= piece.start < piece.end <= whole.end })
+    and every at in 1..pieces.size { pieces[at - 1].end == pieces[at].start }
+}
+
+// Cuts the span at each of `edges` that's inside it.
 pub fn Span.cut_at(self, edges: [Minute]) -> List<Span> {
   claim result.sum(piece => piece.end - piece.start) == @end - @start
+  claim are_tiles(result, self)
+  claim every piece in result {
+    every edge in edges { not piece.start < edge < piece.end }
+  }
 
   var pieces = List<Span>(), start: Minute = @start
-  for edge in edges.sorted() {
+  sorted = edges.sorted()
+  for at, edge in sorted {
     invariant pieces.sum(piece => piece.end - piece.start) == start - @start
+    invariant @start <= start <= @end and are_tiles(pieces, Span { start: @start, end: start })
+    invariant every done in sorted[..at] { done <= start or done >= @end }
+    invariant every piece in pieces {
+      every each in sorted { not piece.start < each < piece.end }
+    }
 
     if start < edge < @end {
       pieces.push(Span { start, end: edge })
