@@ -1,7 +1,9 @@
 // Compares one worker's day with what was posted, scheduled and clocked. The day is cut wherever
 // any of those starts or ends, so that one minute can speak for each piece.
 import time { DayNumber }
-import ./minutes { actual_at, standing_at }
+import ./minutes {
+  actual_at, excuse_at, is_in_break, lasts, outlasts_grace, standing_at, whereabouts_at,
+}
 import ./policy { Policy }
 import ./promise { Change, Initiator, Standing, Target }
 import ./span { Minute, Place, Slot, Span }
@@ -19,7 +21,8 @@ pub data History {
 }
 
 // There's a day before it, and a day after.
-pub data Day { number: DayNumber, span: Span, policy: Policy } where 0 < number < 2_932_896
+pub data Day { number: DayNumber, span: Span, policy: Policy }
+  where 0 < number < 2_932_896 and 1440 <= span.start and span.end <= 3_999_998_560
 
 pub data Piece { span: Span, standing: Standing, actual: Place }
 
@@ -106,12 +109,15 @@ fn History.piece(self, during: Span, day: Day, deadline: Int) -> Piece {
   }
 }
 
-// Each day has its own policy, so a piece outside this one is only good for its `whereabouts`.
-fn History.pieces_in(self, during: Span, day: Day) -> List<Piece> {
-  claim span.are_tiles(result.map(piece => piece.span), during)
-  claim every piece in result {
+spec fn History.is_cut_into(self, pieces: [Piece], during: Span, day: Day) -> Bool {
+  span.are_tiles(pieces.map(piece => piece.span), during) and every piece in pieces {
     @is_uniform(piece.span, day) and @is_true_of_each_minute(piece, day)
   }
+}
+
+// Each day has its own policy, so a piece outside this one is only good for its `whereabouts`.
+fn History.pieces_in(self, during: Span, day: Day) -> List<Piece> {
+  claim @is_cut_into(result, during, day)
 
   deadline = day.number - day.policy.full_notice_days()
   spans = during.cut_at(@edges() + [day.span.start, day.span.end])
@@ -124,25 +130,62 @@ pub fn History.pieces_of(self, day: Day) -> List<Piece> { @pieces_in(day.span, d
 // Where the worker was due, and where they were.
 fn Piece.whereabouts(self) -> (Place, Place) { (@standing.scheduled(), @actual) }
 
-// All of the time around a piece that has the same whereabouts. The grace goes by this, so that it
-// can't excuse a long absence a piece at a time, or start again at midnight.
-fn run_around(pieces: [Piece], at: Int) -> Span {
-  whereabouts = pieces[at].whereabouts()
-  var first = at, last = at
-  while first > 0 and pieces[first - 1].whereabouts() == whereabouts { first -= 1 }
-  while last + 1 < pieces.size and pieces[last + 1].whereabouts() == whereabouts { last += 1 }
-  Span { start: pieces[first].span.start, end: pieces[last].span.end }
-}
-
 // Whether the worker clocked out before this time off, and was back soon enough.
-fn History.is_break(self, off: Span, policy: Policy) -> Bool {
+fn History.is_break(self, off: Span, day: Day) -> Bool {
+  claim every minute in off.start..off.end {
+    if @is_uniform(off, day) { result == is_in_break(self, day, minute) }
+  }
+
   left = @worked.map(slot => slot.span.end).filter(end => end <= off.start).max() else return false
   back =
     @worked.map(slot => slot.span.start).filter(start => start >= off.end).min() else return false
-  back - left <= policy.break_minutes
+  back - left <= day.policy.break_minutes
 }
 
-fn History.excuse(self, pieces: [Piece], at: Int, policy: Policy) -> Excuse {
+// The grace goes by all of the time around a piece that has the same whereabouts, so that it can't
+// excuse a long absence a piece at a time, or start again at midnight.
+fn History.is_in_grace(self, pieces: [Piece], at: Int, day: Day) -> Bool {
+  proved require @is_cut_into(pieces, day.surroundings(), day)
+  proved require 0 <= at < pieces.size and day.span.has(pieces[at].span.start)
+  claim every minute in pieces[at].span.start..pieces[at].span.end {
+    result == not outlasts_grace(self, day, minute)
+  }
+
+  whereabouts = pieces[at].whereabouts()
+  var first = at, last = at
+  while first > 0 and pieces[first - 1].whereabouts() == whereabouts {
+    invariant 0 <= first <= at and pieces[first].span.start <= pieces[at].span.start
+    invariant lasts(self, day, whereabouts, pieces[first].span.start, pieces[at].span.end - 1)
+
+    first -= 1
+  }
+
+  while last + 1 < pieces.size and pieces[last + 1].whereabouts() == whereabouts {
+    invariant at <= last < pieces.size and pieces[at].span.end <= pieces[last].span.end
+    invariant lasts(self, day, whereabouts, pieces[first].span.start, pieces[last].span.end - 1)
+
+    last += 1
+  }
+
+  (start, end) = (pieces[first].span.start, pieces[last].span.end)
+  prove start == day.surroundings().start or whereabouts_at(self, day, start - 1) != whereabouts
+  prove end == day.surroundings().end or whereabouts_at(self, day, end) != whereabouts
+  prove every minute in pieces[at].span.start..pieces[at].span.end {
+    outlasts_grace(self, day, minute) == (end - start > day.policy.grace_minutes)
+  } by {
+    minutes.run_decides_grace(self, day, minute, start, end)
+  }
+
+  end - start <= day.policy.grace_minutes
+}
+
+fn History.excuse(self, pieces: [Piece], at: Int, day: Day) -> Excuse {
+  proved require @is_cut_into(pieces, day.surroundings(), day)
+  proved require 0 <= at < pieces.size and day.span.has(pieces[at].span.start)
+  claim every minute in pieces[at].span.start..pieces[at].span.end {
+    result == excuse_at(self, day, minute)
+  }
+
   piece = pieces[at]
   settled = @settlements.last_where(settlement => {
     settlement.span.has(piece.span.start)
@@ -150,8 +193,8 @@ fn History.excuse(self, pieces: [Piece], at: Int, policy: Policy) -> Excuse {
   })
 
   if settled is some(settlement) { return :settled(settlement.by) }
-  if piece.actual == :off and @is_break(piece.span, policy) { return :meal_break }
-  if run_around(pieces, at).minutes() <= policy.grace_minutes { :grace } else { :nothing }
+  if piece.actual == :off and @is_break(piece.span, day) { return :meal_break }
+  if @is_in_grace(pieces, at, day) { :grace } else { :nothing }
 }
 
 fn add_or_extend(edit differences: List<Difference>, next: Difference) {
@@ -172,7 +215,7 @@ pub fn History.differences_on(self, day: Day) -> List<Difference> {
     Piece { span: during, standing, actual } = piece
     if not day.span.has(during.start) { continue }
 
-    excuse = @excuse(pieces, at, day.policy)
+    excuse = @excuse(pieces, at, day)
     judged = verdict.judge(standing, actual, excuse, day.number, day.policy) else continue
     places = Places {
       posted: standing.posted,

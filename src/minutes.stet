@@ -3,6 +3,7 @@
 import ./differences { Day, History }
 import ./promise { Standing, Target, replayed }
 import ./span { Place }
+import ./verdict { Excuse, Verdict }
 
 // The minute may be in the day before or the day after.
 pub spec fn standing_at(history: History, day: Day, minute: Int) -> Standing {
@@ -19,4 +20,86 @@ pub spec fn actual_at(history: History, day: Day, minute: Int) -> Place {
   if minute >= history.now { return standing_at(history, day, minute).scheduled() }
   stretch = history.worked.first_where(slot => slot.span.has(minute)) else return :off
   :at(stretch.branch_id)
+}
+
+pub spec fn whereabouts_at(history: History, day: Day, minute: Int) -> (Place, Place) {
+  (standing_at(history, day, minute).scheduled(), actual_at(history, day, minute))
+}
+
+// Whether the minute is between two stretches that are at most a break apart.
+pub spec fn is_in_break(history: History, day: Day, minute: Int) -> Bool {
+  any left in history.worked {
+    any back in history.worked {
+      left.span.end <= minute < back.span.start
+        and back.span.start - left.span.end <= day.policy.break_minutes
+    }
+  }
+}
+
+// Whether all of the minutes from `first` to `last` have these whereabouts.
+pub spec fn lasts(
+  history: History,
+  day: Day,
+  whereabouts: (Place, Place),
+  first: Int,
+  last: Int,
+) -> Bool {
+  every minute in first..=last { whereabouts_at(history, day, minute) == whereabouts }
+}
+
+// Whether the minute is one of a run that's a minute too long for the grace, on whichever days.
+pub spec fn outlasts_grace(history: History, day: Day, minute: Int) -> Bool {
+  grace = day.policy.grace_minutes
+  any first in minute - grace..=minute {
+    lasts(history, day, whereabouts_at(history, day, minute), first, first + grace)
+  }
+}
+
+// Payroll's latest finding comes first, if the clock and the schedule are still as it saw them.
+pub spec fn excuse_at(history: History, day: Day, minute: Int) -> Excuse {
+  opaque
+  (scheduled, actual) = whereabouts_at(history, day, minute)
+  settled = history.settlements.last_where(each => {
+    each.span.has(minute) and each.scheduled == scheduled and each.actual == actual
+  })
+
+  if settled is some(settlement) { return :settled(settlement.by) }
+  if actual == :off and is_in_break(history, day, minute) { return :meal_break }
+  if outlasts_grace(history, day, minute) { :nothing } else { :grace }
+}
+
+pub spec fn verdict_at(history: History, day: Day, minute: Int) -> Verdict? {
+  opaque
+  verdict.judge(
+    standing_at(history, day, minute),
+    actual_at(history, day, minute),
+    excuse_at(history, day, minute),
+    day.number,
+    day.policy,
+  )
+}
+
+pub spec fn percent_at(history: History, day: Day, minute: Int) -> Int {
+  verdict_at(history, day, minute)?.percent else 0
+}
+
+// The sum of the percentages that the day's minutes earn.
+pub spec fn total_percent(history: History, day: Day) -> Int {
+  range_list(day.span.start, day.span.end).sum(minute => percent_at(history, day, minute))
+}
+
+// It's enough to follow a run until it ends, or is more than the grace from the minute.
+pub proof fn run_decides_grace(history: History, day: Day, minute: Int, start: Int, end: Int) {
+  spec grace = day.policy.grace_minutes
+  spec whereabouts = whereabouts_at(history, day, minute)
+
+  require day.span.has(minute)
+  require start <= minute < end and lasts(history, day, whereabouts, start, end - 1)
+  require start <= minute - grace or whereabouts_at(history, day, start - 1) != whereabouts
+  require end > minute + grace or whereabouts_at(history, day, end) != whereabouts
+
+  claim outlasts_grace(history, day, minute) == (end - start > grace)
+
+  spec first = max(start, minute - grace)
+  prove if end - start > grace { lasts(history, day, whereabouts, first, first + grace) }
 }
