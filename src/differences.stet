@@ -2,7 +2,8 @@
 // any of those starts or ends, so that one minute can speak for each piece.
 import time { DayNumber }
 import ./minutes {
-  actual_at, excuse_at, is_in_break, lasts, outlasts_grace, standing_at, whereabouts_at,
+  actual_at, excuse_at, is_in_break, is_listed, lasts, outlasts_grace, standing_at, total_percent,
+  verdict_at, whereabouts_at,
 }
 import ./policy { Policy }
 import ./promise { Change, Initiator, Standing, Target }
@@ -197,7 +198,38 @@ fn History.excuse(self, pieces: [Piece], at: Int, day: Day) -> Excuse {
   if @is_in_grace(pieces, at, day) { :grace } else { :nothing }
 }
 
+// Returns none if the piece went as it was posted.
+fn History.difference(self, pieces: [Piece], at: Int, day: Day) -> Difference? {
+  proved require @is_cut_into(pieces, day.surroundings(), day)
+  proved require 0 <= at < pieces.size and day.span.has(pieces[at].span.start)
+  claim every minute in pieces[at].span.start..pieces[at].span.end {
+    result?.verdict == verdict_at(self, day, minute)
+  }
+
+  claim if result is some(found) {
+    found.span == pieces[at].span and minutes.is_true_of_its_minutes(self, day, found)
+  }
+
+  Piece { span: during, standing, actual } = pieces[at]
+  judged = try verdict.judge(standing, actual, @excuse(pieces, at, day), day.number, day.policy)
+  places = Places {
+    posted: standing.posted,
+    promised: verdict.expected(standing, actual),
+    scheduled: standing.scheduled(),
+    actual,
+  }
+
+  Difference { span: during, places, verdict: judged }
+}
+
+pub spec fn percent_in(differences: [Difference]) -> Int {
+  differences.sum(each => (each.span.end - each.span.start) * each.verdict.percent)
+}
+
 fn add_or_extend(edit differences: List<Difference>, next: Difference) {
+  claim percent_in(differences)
+    == percent_in(old differences) + (next.span.end - next.span.start) * next.verdict.percent
+
   if edit differences.last() is some(last)
       and last.span.end == next.span.start
       and (last.places, last.verdict) == (next.places, next.verdict) {
@@ -209,22 +241,30 @@ fn add_or_extend(edit differences: List<Difference>, next: Difference) {
 
 // The day's differences, in order of time.
 pub fn History.differences_on(self, day: Day) -> List<Difference> {
+  claim is_listed(self, day, result, day.span.end)
+  claim percent_in(result) == total_percent(self, day, day.span.end)
+
   var differences = List<Difference>()
+  spec var done: Int = day.span.start
   pieces = @pieces_in(day.surroundings(), day)
   for at, piece in pieces {
-    Piece { span: during, standing, actual } = piece
-    if not day.span.has(during.start) { continue }
+    invariant done
+      == if at == 0 {
+        day.span.start
+      } else {
+        min(max(pieces[at - 1].span.end, day.span.start), day.span.end)
+      }
 
-    excuse = @excuse(pieces, at, day)
-    judged = verdict.judge(standing, actual, excuse, day.number, day.policy) else continue
-    places = Places {
-      posted: standing.posted,
-      promised: verdict.expected(standing, actual),
-      scheduled: standing.scheduled(),
-      actual,
-    }
+    invariant is_listed(self, day, differences, done)
+    invariant percent_in(differences) == total_percent(self, day, done)
 
-    add_or_extend(edit differences, Difference { span: during, places, verdict: judged })
+    if not day.span.has(piece.span.start) { continue }
+
+    prove done == piece.span.start and piece.span.end <= day.span.end
+    found = @difference(pieces, at, day)
+    proof minutes.total_grows(self, day, piece.span, found?.verdict.percent else 0)
+    if found is some(difference) { add_or_extend(edit differences, difference) }
+    spec done = piece.span.end
   }
 
   differences

@@ -1,8 +1,8 @@
 // What each minute of a day comes to, taken alone. This is never built. differences.stet works on
 // whole pieces of a day, and is proved to agree with it, so the two mustn't share their code.
-import ./differences { Day, History }
+import ./differences { Day, Difference, History, Places }
 import ./promise { Standing, Target, replayed }
-import ./span { Place }
+import ./span { Place, Span }
 import ./verdict { Excuse, Verdict }
 
 // The minute may be in the day before or the day after.
@@ -70,6 +70,7 @@ pub spec fn excuse_at(history: History, day: Day, minute: Int) -> Excuse {
 
 pub spec fn verdict_at(history: History, day: Day, minute: Int) -> Verdict? {
   opaque
+  if minute < day.span.start or minute >= day.span.end { return none }
   verdict.judge(
     standing_at(history, day, minute),
     actual_at(history, day, minute),
@@ -83,9 +84,59 @@ pub spec fn percent_at(history: History, day: Day, minute: Int) -> Int {
   verdict_at(history, day, minute)?.percent else 0
 }
 
-// The sum of the percentages that the day's minutes earn.
-pub spec fn total_percent(history: History, day: Day) -> Int {
-  range_list(day.span.start, day.span.end).sum(minute => percent_at(history, day, minute))
+// The sum of the percentages that the day's minutes earn, before `end`.
+pub spec fn total_percent(history: History, day: Day, end: Int) -> Int {
+  range_list(day.span.start, end).sum(minute => percent_at(history, day, minute))
+}
+
+pub spec fn places_at(history: History, day: Day, minute: Int) -> Places {
+  opaque
+  (standing, actual) = (standing_at(history, day, minute), actual_at(history, day, minute))
+  Places {
+    posted: standing.posted,
+    promised: verdict.expected(standing, actual),
+    scheduled: standing.scheduled(),
+    actual,
+  }
+}
+
+pub spec fn is_true_of_its_minutes(history: History, day: Day, difference: Difference) -> Bool {
+  every minute in difference.span.start..difference.span.end {
+    verdict_at(history, day, minute) == difference.verdict
+      and places_at(history, day, minute) == difference.places
+  }
+}
+
+// Whether the list has the day's minutes before `end` that have a verdict: each once, in order, and
+// with that verdict.
+pub spec fn is_listed(history: History, day: Day, differences: [Difference], end: Int) -> Bool {
+  (every each in differences {
+    day.span.start <= each.span.start < each.span.end <= end
+      and is_true_of_its_minutes(history, day, each)
+  })
+    and (every at in 1..differences.size {
+      differences[at - 1].span.end <= differences[at].span.start
+    })
+    and every minute in day.span.start..end {
+      verdict_at(history, day, minute) is none or any each in differences { each.span.has(minute) }
+    }
+}
+
+// ## Lemmas
+
+pub proof fn total_grows(history: History, day: Day, during: Span, percent: Int) {
+  require day.span.start <= during.start
+  require every minute in during.start..during.end { percent_at(history, day, minute) == percent }
+  claim total_percent(history, day, during.end)
+    == total_percent(history, day, during.start) + (during.end - during.start) * percent
+
+  range_list_join(day.span.start, during.start, during.end)
+  sum_bounds(
+    range_list(during.start, during.end),
+    minute => percent_at(history, day, minute),
+    percent,
+    percent,
+  )
 }
 
 // It's enough to follow a run until it ends, or is more than the grace from the minute.
