@@ -3,6 +3,7 @@
 import json { Json }
 import sql { Row }
 import ./differences { Day, Difference, History }
+import ./minutes { is_true_of_its_minutes, total_percent, verdict_at }
 import ./span { Minute, Slot, Span }
 
 pub type HourlyCents = Int where 1 <= it <= 1_000_000
@@ -89,6 +90,87 @@ fn PaidDifference.premium(self) -> Int {
   @difference.span.minutes() * @difference.verdict.percent * @hourly_cents
 }
 
+// The same, for each minute of the days at its own percentage and its own day's wage.
+pub spec fn premium_of(history: History, days: [PaidDay]) -> Int {
+  days.sum(paid => total_percent(history, paid.day, paid.day.span.end) * paid.hourly_cents)
+}
+
+spec fn premium_in(listed: [PaidDifference]) -> Int {
+  listed.sum(each => {
+    (each.difference.span.end - each.difference.span.start) * each.difference.verdict.percent
+      * each.hourly_cents
+  })
+}
+
+// Whether the difference is in this day, and has its wage and its minutes' verdict.
+spec fn is_from(history: History, paid: PaidDay, each: PaidDifference) -> Bool {
+  paid.day.span.start <= each.difference.span.start < each.difference.span.end <= paid.day.span.end
+    and each.hourly_cents == paid.hourly_cents
+    and is_true_of_its_minutes(history, paid.day, each.difference)
+}
+
+spec fn has_all_of(history: History, day: Day, listed: [PaidDifference]) -> Bool {
+  every minute in day.span.start..day.span.end {
+    verdict_at(history, day, minute) is none
+      or any each in listed { each.difference.span.has(minute) }
+  }
+}
+
+spec fn is_in_order(listed: [PaidDifference]) -> Bool {
+  every at in 1..listed.size {
+    listed[at - 1].difference.span.end <= listed[at].difference.span.start
+  }
+}
+
+fn differences_of_day(history: History, paid: PaidDay) -> List<PaidDifference> {
+  claim premium_in(result)
+    == total_percent(history, paid.day, paid.day.span.end) * paid.hourly_cents
+  claim every each in result { is_from(history, paid, each) }
+  claim has_all_of(history, paid.day, result) and is_in_order(result)
+
+  found = history.differences_on(paid.day)
+  proof sum_scaled(
+    found,
+    paid.hourly_cents,
+    each => (each.span.end - each.span.start) * each.verdict.percent,
+    each => (each.span.end - each.span.start) * each.verdict.percent * paid.hourly_cents,
+  )
+  found.map(difference => PaidDifference { difference, hourly_cents: paid.hourly_cents })
+}
+
+// Whether the list has each minute that has a verdict, once, with that verdict and its day's wage.
+pub spec fn is_listed(history: History, days: [PaidDay], listed: [PaidDifference]) -> Bool {
+  (every each in listed {
+    any paid in days { is_from(history, paid, each) }
+  })
+    and (every paid in days { has_all_of(history, paid.day, listed) })
+    and is_in_order(listed)
+}
+
+fn differences_in(history: History, days: [PaidDay], week: Span) -> List<PaidDifference> {
+  require fills(days, week)
+  claim premium_in(result) == premium_of(history, days)
+  claim is_listed(history, days, result)
+
+  var listed = List<PaidDifference>()
+  for at, paid in days {
+    invariant premium_in(listed) == premium_of(history, days[..at])
+    invariant every each in listed {
+      any done in days[..at] { is_from(history, done, each) }
+    }
+
+    invariant every done in days[..at] { has_all_of(history, done.day, listed) }
+    invariant is_in_order(listed)
+    invariant every each in listed {
+      at > 0 and each.difference.span.end <= days[at - 1].day.span.end
+    }
+
+    listed += differences_of_day(history, paid)
+  }
+
+  listed
+}
+
 pub fn reckon(history: History, days: [PaidDay], week: Span) -> Reckoning {
   require fills(days, week)
 
@@ -101,12 +183,11 @@ pub fn reckon(history: History, days: [PaidDay], week: Span) -> Reckoning {
   // None is lost between two days.
   claim result.pay.wage_cents * 60 >= result.pay.worked_minutes * lowest_wage(days)
 
-  differences = days.flat_map(paid => {
-    history.differences_on(paid.day).map(difference => {
-      PaidDifference { difference, hourly_cents: paid.hourly_cents }
-    })
-  })
+  // Each minute earns its own premium once, at its day's wage.
+  claim 0 <= result.pay.premium_cents * 6000 - premium_of(history, days) < 6000
+  claim is_listed(history, days, result.differences)
 
+  differences = differences_in(history, days, week)
   pay = Pay {
     worked_minutes: history.worked.sum(slot => slot.span.shared_minutes(week)),
     wage_cents: wage_cents(history.worked, days, week),
