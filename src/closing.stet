@@ -42,6 +42,21 @@ data NewPayslip is Row { monday: Date, worker_id: Int, due: Pay, issued_by: Int 
 
 // Returns none if nothing is due.
 fn payslip_for(sheet: Timesheet, payroll: Payroll) -> NewPayslip? {
+  claim succeeds == pay.is_explained(sheet.history, sheet.days)
+
+  // With the payslips that the week has already, it comes to just what's earned.
+  spec earned = sheet.reckon().pay
+  claim if succeeds {
+    owed = result?.due else Pay {}
+    sheet.paid.worked_minutes + owed.worked_minutes == earned.worked_minutes
+      and sheet.paid.wage_cents + owed.wage_cents == earned.wage_cents
+      and sheet.paid.premium_cents + owed.premium_cents == earned.premium_cents
+  }
+
+  claim if succeeds and result is some(payslip) {
+    payslip.worker_id == sheet.worker_id and payslip.monday == sheet.week.monday
+  }
+
   reckoning = sheet.reckon()
   if not reckoning.unexplained().is_empty() {
     fail error.conflict(

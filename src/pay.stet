@@ -186,8 +186,13 @@ pub fn reckon(history: History, days: [PaidDay], week: Span) -> Reckoning {
   // Each minute earns its own premium once, at its day's wage.
   claim 0 <= result.pay.premium_cents * 6000 - premium_of(history, days) < 6000
   claim is_listed(history, days, result.differences)
+  claim is_explained(history, days)
+    == every each in result.differences { each.difference.verdict.cause != :unexplained }
 
   differences = differences_in(history, days, week)
+  proof days_are_apart(days, week)
+  proof unexplained_is_listed(history, days, differences)
+
   pay = Pay {
     worked_minutes: history.worked.sum(slot => slot.span.shared_minutes(week)),
     wage_cents: wage_cents(history.worked, days, week),
@@ -195,4 +200,42 @@ pub fn reckon(history: History, days: [PaidDay], week: Span) -> Reckoning {
   }
 
   Reckoning { pay, differences }
+}
+
+pub spec fn is_explained(history: History, days: [PaidDay]) -> Bool {
+  every paid in days {
+    every minute in paid.day.span.start..paid.day.span.end {
+      verdict_at(history, paid.day, minute)?.cause != :unexplained
+    }
+  }
+}
+
+// Payroll's list is empty only if no minute is unexplained, and never holds a week up otherwise.
+proof fn unexplained_is_listed(history: History, days: [PaidDay], listed: [PaidDifference]) {
+  require is_listed(history, days, listed)
+  require every a in days {
+    every b in days {
+      a == b or a.day.span.end <= b.day.span.start or b.day.span.end <= a.day.span.start
+    }
+  }
+
+  claim is_explained(history, days)
+    == every each in listed { each.difference.verdict.cause != :unexplained }
+
+  prove every each in listed {
+    if is_explained(history, days) { each.difference.verdict.cause != :unexplained }
+  } by {
+    prove every paid in days {
+      if is_from(history, paid, each) {
+        verdict_at(history, paid.day, each.difference.span.start) == each.difference.verdict
+      }
+    }
+  }
+}
+
+proof fn days_are_apart(days: [PaidDay], week: Span) {
+  require fills(days, week)
+  claim every later in 0..days.size {
+    every earlier in 0..later { days[earlier].day.span.end <= days[later].day.span.start }
+  }
 }

@@ -57,6 +57,28 @@ pub fn judge(
     result?.cause == :unexplained
   }
 
+  // So is time that was missed, unless it was added late and never accepted.
+  claim if actual == :off and standing.scheduled() != :off and excuse == :nothing {
+    (result?.cause == :unexplained) == (standing.promised != :off or standing.accepted != :off)
+  }
+
+  // Added time that's withdrawn earns a cut's premium if it was accepted, and otherwise nothing.
+  claim if standing.removal is some(removal) and standing.promised == :off and actual == :off {
+    percent_of(result)
+      == if standing.accepted == :off { 0 } else { policy.percent(:cut, day - removal.on) }
+  }
+
+  // Off the schedule, only payroll's finding against a manager earns anything.
+  claim if actual != standing.scheduled() and excuse != :settled(:manager) {
+    percent_of(result) == 0
+  }
+
+  claim if actual != standing.scheduled()
+      and actual != standing.promised
+      and excuse == :settled(:manager) {
+    percent_of(result) == policy.percent(kind_of(standing.promised, actual), 0)
+  }
+
   was = expected(standing, actual)
   if actual == standing.scheduled() {
     if standing.amended_on() is some(on) and was != actual {
@@ -130,6 +152,30 @@ pub proof fn a_late_cancellation_is_paid(
       percent_of(
         judge(replayed(earlier + [cancellation], target), :off, excuse, target.day, policy)
       ) >= tier.cut
+    }
+  }
+}
+
+// So does withdrawing added hours that the worker had accepted.
+pub proof fn accepted_hours_are_promised(
+  earlier: [Change],
+  addition: Change,
+  withdrawal: Change,
+  target: Target,
+  excuse: Excuse,
+  policy: Policy,
+) {
+  require addition.by == :manager and withdrawal.by == :manager
+  require target.deadline < addition.made_on <= withdrawal.made_on <= target.day
+  require addition.accepted_on is some(day) and day <= target.day
+  require place_in(addition.after, target.minute) != :off
+  require place_in(withdrawal.before, target.minute) != :off
+  require place_in(withdrawal.after, target.minute) == :off
+
+  spec standing = replayed(earlier + [addition] + [withdrawal], target)
+  claim every tier in policy.tiers {
+    if target.day - withdrawal.made_on < tier.under_days {
+      percent_of(judge(standing, :off, excuse, target.day, policy)) >= tier.cut
     }
   }
 }
