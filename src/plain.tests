@@ -1,0 +1,197 @@
+// A plain model of one worker's pay, a minute at a time. It follows README.md and NOTES.md, and
+// uses none of the program's code. A minute is counted on the chain's clocks, so that minute / 1440
+// is its day in March. A place is a branch's id, or 0 for off.
+import json { Json }
+
+pub data Period { id: Int = 0, branch: Int, start: Int, end: Int }
+
+pub fn place_in(period: Period?, minute: Int) -> Int {
+  if period is some(found) and found.start <= minute < found.end { found.branch } else { 0 }
+}
+
+pub fn place_among(periods: [Period], minute: Int) -> Int {
+  periods.sum(period => place_in(period, minute))
+}
+
+// A change to a shift, and all of the shifts after it.
+pub data Event {
+  id: Int,
+  before: Period?,
+  after: Period?,
+  is_request: Bool,
+  day: Int,
+  accepted_on: Int? = none,
+  shifts: List<Period>,
+}
+
+pub data Rate { under_days: Int, added: Int, cut: Int, moved: Int }
+pub data Terms is Json { tiers: List<Rate>, grace_minutes: Int, break_minutes: Int }
+
+// The chain has its own policy from Tuesday the 23rd.
+pub fn terms_on(day: Int) -> Terms {
+  if day >= 23 {
+    tiers = [Rate { under_days: 5, added: 30, cut: 70, moved: 15 }]
+    return Terms { tiers: copy tiers, grace_minutes: 8, break_minutes: 20 }
+  }
+
+  Terms {
+    tiers: [
+      Rate { under_days: 2, added: 50, cut: 100, moved: 50 },
+      Rate { under_days: 7, added: 25, cut: 50, moved: 25 },
+      Rate { under_days: 14, added: 10, cut: 20, moved: 10 },
+    ],
+    grace_minutes: 5,
+    break_minutes: 35,
+  }
+}
+
+fn percent_for(day: Int, notice: Int, from: Int, to: Int) -> Int {
+  terms = terms_on(day)
+  rate = terms.tiers.first_where(each => notice < each.under_days) else return 0
+  if from == 0 { rate.added } else if to == 0 { rate.cut } else { rate.moved }
+}
+
+pub data Model {
+  now: Int = 0,
+  shifts: List<Period> = [],
+  events: List<Event> = [],
+  stretches: List<Period> = [],
+  wages: Map<Int, Int> = Map(),  // By the day that each begins.
+}
+
+fn Model.wage_on(self, day: Int) -> Int {
+  from_day = @wages.keys().filter(each => each <= day).max() else return 1200
+  @wages.get(from_day) else panic("it's a key")
+}
+
+// Where the worker was due, and where they were.
+pub fn Model.places(self, minute: Int) -> (Int, Int) {
+  scheduled = place_among(@shifts, minute)
+  (scheduled, if minute < @now { place_among(@stretches, minute) } else { scheduled })
+}
+
+// The day since which the minute has been at `branch`, but for being off within a day.
+fn placed_on(events: [Event], minute: Int, branch: Int) -> Int {
+  var since: Int? = none, was = 0, last_day = 0
+  for event in events {
+    if was == 0 and last_day < event.day { since = none }
+    was = place_among(event.shifts, minute)
+    last_day = event.day
+    if was == branch { since = since else event.day } else if was != 0 { since = none }
+  }
+
+  since else panic("it's there")
+}
+
+// The day on which the minute was taken off, or else on which its shift came back without it.
+fn cut_on(events: [Event], minute: Int) -> Int {
+  at = events.find_last_where(event => place_in(event.before, minute) != 0) else panic("it's gone")
+  gone = events[at].before else panic("it had the minute")
+  back = events[at..].first_where(event => {
+    event.after is some(new) and new.start < gone.end + 480 and gone.start < new.end + 480
+  })
+
+  back?.day else events[at].day
+}
+
+fn Model.tolerance(self, minute: Int) -> Text {
+  terms = terms_on(minute / 1440)
+  is_break = @stretches.any(left => @stretches.any(back => {
+    left.end <= minute < back.start and back.start - left.end <= terms.break_minutes
+  }))
+
+  places = @places(minute)
+  if places.1 == 0 and is_break { return "meal_break" }
+
+  var start = minute, end = minute + 1
+  while end - start <= terms.grace_minutes and @places(start - 1) == places { start -= 1 }
+  while end - start <= terms.grace_minutes and @places(end) == places { end += 1 }
+  if end - start <= terms.grace_minutes { "grace" } else { "unexplained" }
+}
+
+// What a statement says of a minute. The places are posted, promised, scheduled and worked.
+pub data Entry { places: [Int; 4], wage: Int, cause: Text, notice: Int? = none, percent: Int = 0 }
+
+pub fn Model.entry(self, minute: Int) -> Entry? {
+  day = minute / 1440
+  deadline = day - (terms_on(day).tiers.last()?.under_days else 0)
+  events = @events.filter(event => event.day <= day)
+  posted = events
+      .last_where(event => event.day <= deadline)
+      .map(event => place_among(event.shifts, minute))
+    else 0
+
+  // Only what managers have done since the deadline, or since the worker's last request, counts.
+  binding = events.find_last_where(event => {
+    event.day <= deadline
+      or (event.is_request and place_in(event.before, minute) != place_in(event.after, minute))
+  })
+
+  promised = binding.map(at => place_among(events[at].shifts, minute)) else 0
+  since = events[(binding.map(at => at + 1) else 0)..].filter(event => not event.is_request)
+  accepted = since.last_where(event => {
+    event.accepted_on is some(on) and on <= day and place_in(event.after, minute) != 0
+  })
+
+  (scheduled, actual) = @places(minute)
+  expected = if promised == 0 and actual == 0 {
+    place_in(accepted?.after, minute)
+  } else {
+    promised
+  }
+
+  entry = Entry { places: [posted, expected, scheduled, actual], wage: @wage_on(day), cause: "" }
+
+  if scheduled != actual {
+    if expected == 0 and actual == 0 { return Entry { ..entry, cause: "not_accepted" } }
+    return Entry { ..entry, cause: @tolerance(minute) }
+  }
+
+  if expected != actual {
+    notice = day
+      - if actual == 0 { cut_on(since, minute) } else { placed_on(since, minute, actual) }
+    percent = percent_for(day, notice, expected, actual)
+    return Entry { ..entry, cause: "amendment", notice, percent }
+  }
+
+  if posted == promised { return none }
+  Entry { ..entry, cause: "request" }
+}
+
+pub data Line { start: Int, end: Int, entry: Entry }
+
+// The differences on some days. A day's like minutes are listed together.
+pub fn Model.lines(self, days: [Int]) -> List<Line> {
+  var lines = List<Line>()
+  for day in days {
+    for minute in day * 1440..(day + 1) * 1440 {
+      entry = @entry(minute) else continue
+      if edit lines.last() is some(last)
+          and last.end == minute
+          and minute % 1440 != 0
+          and last.entry == entry {
+        last.end += 1
+      } else {
+        lines.push(Line { start: minute, end: minute + 1, entry })
+      }
+    }
+  }
+
+  lines
+}
+
+// The minutes worked, the wages and the premiums, on the days that have these lines.
+pub fn Model.pay(self, days: [Int], lines: [Line]) -> (Int, Int, Int) {
+  var minutes = 0, wages = 0
+  for day in days {
+    for minute in day * 1440..(day + 1) * 1440 {
+      if minute < @now and place_among(@stretches, minute) != 0 {
+        minutes += 1
+        wages += @wage_on(day)
+      }
+    }
+  }
+
+  premiums = lines.sum(line => (line.end - line.start) * line.entry.percent * line.entry.wage)
+  (minutes, (wages + 59) / 60, (premiums + 5999) / 6000)
+}

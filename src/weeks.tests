@@ -1,0 +1,260 @@
+// Generated stories of Ann's Sunday the 21st, Monday and Tuesday, in New York. Each step goes
+// through the routes and the database, and what they reply is compared with the plain model.
+import json { Json }
+import keys { KeyChecks }
+import random
+import server/scenarios { Reply, move_clock }
+import ./pay { Pay }
+import ./plain { Entry, Event, Line, Model, Period, place_among, place_in }
+import ./scene { Chain, admin, ask, fake_keys, punch_in, statement, with_chain_in }
+
+with scenarios
+with Keys, KeyChecks = fake_keys()
+
+// Each week's Monday, and its days on which anything happens.
+const weeks: List<(Text, List<Int>)> = [("15", [21]), ("22", [22, 23])]
+
+// Shifts and stretches start and end at these minutes, which are close enough around each midnight
+// to fall on both sides of the grace and of a break.
+const offsets = [-600, -360, -240, -120, -30, -15, -5, -3, 0, 2, 3, 5, 6, 120, 360, 600]
+const marks = offsets.map(each => 22 * 1440 + each) + offsets.map(each => 23 * 1440 + each)
+
+// Summer time begins on the 14th.
+fn moment_of(minute: Int) -> Moment {
+  behind = if minute < 14 * 1440 + 120 { 5h } else { 4h }
+  scene.moment("01 00:00") + 1m * (minute - 1440) + behind
+}
+
+fn minute_of(moment: Moment) -> Int { (moment - moment_of(21 * 1440)).seconds() / 60 + 21 * 1440 }
+
+fn times(start: Int, end: Int) -> json.Writer {
+  json.object().put("starts_at", "{moment_of(start)}").put("ends_at", "{moment_of(end)}")
+}
+
+fn hours_of(period: Period) -> Text {
+  times(period.start, period.end).put("branch_id", period.branch).finish()
+}
+
+fn pick(edit rng: random.Rng, choices: [Int]) -> Int { choices[rng.below(choices.size)] }
+
+data Story { chain: Chain, rng: random.Rng, model: Model = Model {}, clocked_at: Int = 0 }
+
+fn Story.one_in(edit self, n: Int) -> Bool { @rng.below(n) == 0 }
+
+fn Story.any_branch(edit self) -> Int {
+  pick(edit @rng, [@chain.north, @chain.north, @chain.south])
+}
+
+// Most keep a part of the shift that they replace, so that one which has begun can be changed too.
+fn Story.new_hours(edit self, replaced: Period?) -> Period {
+  var start = pick(edit @rng, marks[..marks.size - 1]), branch = @any_branch()
+  if replaced is some(shift) and not @one_in(3) {
+    start = shift.start
+    if not @one_in(3) { branch = shift.branch }
+  }
+
+  end = pick(edit @rng, marks.filter(mark => start < mark <= start + 1440).first_items(12))
+  Period { branch, start, end }
+}
+
+// ## The schedule
+
+fn Story.send_change(self, before: Period?, after: Period?, is_request: Bool) -> Reply {
+  max = @chain.max.client
+  if is_request {
+    asked = ask(@chain.ann, before?.id, after.map(each => hours_of(each)))
+    if asked.status() != 201 { return asked }
+    return max.post("/requests/{asked.int_at("id")}/approve", "")
+  }
+
+  match (before, after) {
+    (some(shift), some(new)) => max.put("/shifts/{shift.id}", hours_of(new))
+    (some(shift), none) => max.delete("/shifts/{shift.id}")
+    (none, some(new)) => {
+      shift = times(new.start, new.end).put("worker_id", @chain.ann.id).finish()
+      max.post("/branches/{new.branch}/shifts", "\{\"shifts\":[{shift}]}")
+    }
+    (none, none) => panic("it's a change")
+  }
+}
+
+fn Story.change_a_shift(edit self) {
+  before: Period? = if @one_in(3) { none } else { @rng.choice(@model.shifts) }
+  var after: Period? = if before is not none and @one_in(3) { none } else { @new_hours(before) }
+  if before is none and @one_in(3) { after = @rng.choice(@model.events)?.before else after }
+  is_request = @one_in(5)
+  reply = @send_change(before, after, is_request)
+
+  var shifts = @model.shifts.filter(shift => shift != before)
+  if marks.any(mark => mark < @model.now and place_in(before, mark) != place_in(after, mark)) {
+    expect reply.text_at("code") == "in_the_past"
+    return
+  }
+
+  if marks.any(mark => place_in(after, mark) != 0 and place_among(shifts, mark) != 0) {
+    expect reply.text_at("code") == "overlap"
+    return
+  }
+
+  expect reply.status() == if before is none and not is_request { 201 } else { 204 }
+  saved = @chain.ann.client.get("/changes")
+  if edit after is some(shift) {
+    shift.id = saved.int_at("items.0.shift_id")
+    shifts.push(shift)
+  }
+
+  id = saved.int_at("items.0.id")
+  @model.events.push(Event { id, before, after, is_request, day: @model.now / 1440, shifts })
+  @model.shifts = shifts
+}
+
+fn Story.accept_a_change(edit self) {
+  if @model.events.is_empty() { return }
+  at = max(@model.events.size - 1 - @rng.below(3), 0)
+  event = @model.events[at]
+  shift_id = event.after?.id else event.before?.id
+  is_superseded =
+    @model.events[at + 1..].any(later => not later.is_request and later.before?.id == shift_id)
+
+  status = @chain.ann.client.post("/changes/{event.id}/accept", "").status()
+  if event.accepted_on is not none {
+    expect status == 204
+  } else if event.is_request or is_superseded {
+    expect status == 409
+  } else {
+    expect status == 204
+    @model.events[at].accepted_on = @model.now / 1440
+  }
+}
+
+fn Story.set_a_wage(edit self) {
+  (day, cents) = (pick(edit @rng, [15, 21, 22, 23, 24]), @rng.between(1000, 2500))
+  body = json.object().put("hourly_cents", cents).finish()
+  expect @chain.pat.client.put("/workers/{@chain.ann.id}/wage/2027-03-{day}", body).status() == 204
+  @model.wages[day] = cents
+}
+
+// ## The clock
+
+// Moves time on to `minute`, from which Ann is at `place`. Clocking out rounds up.
+fn Story.go_to(edit self, minute: Int, place: Int) {
+  move_clock(moment_of(minute) - 30s - Clock.now())
+  if @clocked_at != 0 {
+    @model.stretches[@model.stretches.size - 1].end = minute
+    if place != @clocked_at {
+      expect @chain.ann.client.post("/clock/out", "").status() == 200
+    }
+  }
+
+  move_clock(30s)
+  if place != 0 and place != @clocked_at {
+    id = punch_in(@chain.ann, place).int_at("id")
+    @model.stretches.push(Period { id, branch: place, start: minute, end: minute })
+  }
+
+  @clocked_at = place
+  @model.now = minute
+}
+
+// Ann mostly follows the schedule.
+fn Story.next_place(edit self, minute: Int) -> Int {
+  match @rng.below(10) {
+    0 | 1 => @clocked_at
+    2 => 0
+    3 => @any_branch()
+    else => place_among(@model.shifts, minute)
+  }
+}
+
+// ## Statements
+
+data Listed is Json {
+  starts_at: Moment,
+  ends_at: Moment,
+  posted_branch_id: Int?,
+  promised_branch_id: Int?,
+  scheduled_branch_id: Int?,
+  worked_branch_id: Int?,
+  hourly_cents: Int,
+  cause: Text,
+  notice_days: Int?,
+  premium_percent: Int,
+}
+
+fn lines_in(differences: Str) -> List<Line> {
+  json.decode<List<Listed>>(differences).map(each => Line {
+    start: minute_of(each.starts_at),
+    end: minute_of(each.ends_at),
+    entry: Entry {
+      places: [
+        each.posted_branch_id else 0,
+        each.promised_branch_id else 0,
+        each.scheduled_branch_id else 0,
+        each.worked_branch_id else 0,
+      ],
+      wage: each.hourly_cents,
+      cause: each.cause,
+      notice: each.notice_days,
+      percent: each.premium_percent,
+    },
+  })
+}
+
+fn pay_in(reply: Reply, path: Str) -> (Int, Int, Int) {
+  pay = json.decode<Pay>(reply.json_at(path))
+  (pay.worked_minutes, pay.wage_cents, pay.premium_cents)
+}
+
+fn Story.compare_statements(self) {
+  for (monday, days) in weeks {
+    (shown, lines) = (statement(@chain.ann, monday), @model.lines(days))
+    expect lines_in(shown.json_at("differences")) == lines
+    expect pay_in(shown, "earned") == @model.pay(days, lines)
+  }
+}
+
+// ## A story
+
+// The days are on both sides of each tier's limit, and the times on both sides of UTC's midnight.
+fn Story.plan(edit self) {
+  for day in [2, 7, 8, 9, 14, 15, 16, 18, 19, 20] {
+    for minute in [day * 1440 + 1, day * 1440 + 1439] {
+      @go_to(minute, 0)
+      for _ in 0..@rng.below(3) { @change_a_shift() }
+      if @one_in(3) { @accept_a_change() }
+      if @one_in(6) { @set_a_wage() }
+    }
+  }
+}
+
+fn Story.work(edit self) {
+  midway = pick(edit @rng, marks)
+  for mark in marks {
+    @go_to(mark, @next_place(mark))
+    if @one_in(2) { @change_a_shift() }
+    if @one_in(6) { @accept_a_change() }
+    if mark == midway { @compare_statements() }
+  }
+
+  @go_to(23 * 1440 + 660, 0)
+}
+
+fn play(seed: u64) {
+  with_chain_in("America/New_York", chain => {
+    expect admin().put("/policy/2027-03-23", json.encode(plain.terms_on(23))).status() == 204
+    var story = Story { chain, rng: random.new(seed) }
+    story.plan()
+    story.work()
+    story.compare_statements()
+  })
+}
+
+test "two weeks agree with the model, through the routes" {
+  set_time_limit(10m)
+  play(u64(each(0..24)))
+}
+
+test "so do two weeks that haven't been tried before" (seed: u64) {
+  set_time_limit(10m)
+  play(seed)
+}
