@@ -56,7 +56,8 @@ pub data Model {
   shifts: List<Period> = [],
   events: List<Event> = [],
   stretches: List<Period> = [],
-  wages: Map<Int, Int> = Map(),  // By the day that each begins.
+  findings: Map<(Int, (Int, Int)), Text> = Map(),  // Initiators, by a minute and its places.
+  wages: Map<Int, Int> = Map(),                    // By the day that each begins.
 }
 
 fn Model.wage_on(self, day: Int) -> Int {
@@ -143,6 +144,12 @@ pub fn Model.entry(self, minute: Int) -> Entry? {
   entry = Entry { places: [posted, expected, scheduled, actual], wage: @wage_on(day), cause: "" }
 
   if scheduled != actual {
+    if @findings.get((minute, (scheduled, actual))) is some(initiator) {
+      settled = Entry { ..entry, cause: "settled_on_{initiator}" }
+      if initiator == "worker" or expected == actual { return settled }
+      return Entry { ..settled, notice: 0, percent: percent_for(day, 0, expected, actual) }
+    }
+
     if expected == 0 and actual == 0 { return Entry { ..entry, cause: "not_accepted" } }
     return Entry { ..entry, cause: @tolerance(minute) }
   }

@@ -4,9 +4,12 @@ import json { Json }
 import keys { KeyChecks }
 import random
 import server/scenarios { Reply, move_clock }
+import server/test_db
 import ./pay { Pay }
 import ./plain { Entry, Event, Line, Model, Period, place_among, place_in }
-import ./scene { Chain, admin, ask, fake_keys, punch_in, statement, with_chain_in }
+import ./scene {
+  Chain, admin, ask, close_week, fake_keys, punch_in, statement, unexplained, with_chain_in,
+}
 
 with scenarios
 with Keys, KeyChecks = fake_keys()
@@ -53,7 +56,8 @@ fn Story.new_hours(edit self, replaced: Period?) -> Period {
     if not @one_in(3) { branch = shift.branch }
   }
 
-  end = pick(edit @rng, marks.filter(mark => start < mark <= start + 1440).first_items(12))
+  ends = marks.filter(mark => start < mark <= start + 1440)
+  end = @rng.choice(ends.first_items(12)) else start + 60
   Period { branch, start, end }
 }
 
@@ -213,6 +217,74 @@ fn Story.compare_statements(self) {
   }
 }
 
+// ## Payroll
+
+// Takes a stretch away, or moves it to another branch or to end at another time.
+fn Story.correct_a_stretch(edit self) {
+  removed = @rng.choice(@model.stretches) else return
+  added: Period? = if @one_in(4) { none } else { @new_hours(removed) }
+  lists = "\"remove\":[{removed.id}],\"add\":[{added.map(each => hours_of(each)) else ""}]"
+  path = "/workers/{@chain.ann.id}/corrections"
+  reply = @chain.pat.client.post(path, "\{{lists},\"note\":\"mended\"}")
+
+  var stretches = @model.stretches.filter(each => each != removed)
+  if marks.any(mark => place_in(added, mark) != 0 and place_among(stretches, mark) != 0) {
+    expect reply.text_at("code") == "overlap"
+    return
+  }
+
+  expect reply.status() == 204
+  if added is some(period) {
+    id = test_db.rows("select max(id) from stretch")[0][0]?.to_int() else panic("it's an id")
+    stretches.push(Period { ..period, id })
+  }
+
+  @model.stretches = stretches
+}
+
+fn Story.settle(edit self, start: Int, end: Int) {
+  initiator: Text = if @one_in(2) { "manager" } else { "worker" }
+  body = times(start, end).put("initiator", initiator).put("note", "asked both").finish()
+  reply = @chain.pat.client.post("/workers/{@chain.ann.id}/settlements", body)
+
+  places = List.filled_by(end - start, at => @model.places(start + at))
+  if start < 22 * 1440 < end or places.any(each => each.0 == each.1) {
+    expect reply.text_at("code") == "nothing_to_settle"
+    return
+  }
+
+  expect reply.status() == 204
+  for at, each in places { @model.findings[(start + at, each)] = initiator }
+}
+
+// Settles some or all of a difference, and sometimes runs on past its end.
+fn Story.settle_some(edit self) {
+  for line in @model.lines([21, 22, 23]) {
+    if not @one_in(3) { continue }
+    start = if @one_in(2) { line.start } else { @rng.between(line.start, line.end - 1) }
+    @settle(start, max(line.end + pick(edit @rng, [-2, 0, 0, 2]), start + 1))
+  }
+}
+
+fn Story.close_weeks(edit self) {
+  for (monday, days) in weeks {
+    open = @model.lines(days).filter(line => line.entry.cause == "unexplained")
+    expect lines_in(unexplained(@chain, monday).json_at("items")) == open
+    for line in open {
+      expect close_week(@chain.pat, monday).text_at("code") == "unexplained"
+      @settle(line.start, line.end)
+    }
+
+    expect close_week(@chain.pat, monday).status() == 200
+    payslips = @chain.ann.client.get("/payslips?monday=2027-03-{monday}")
+    amounts =
+      List.filled_by(payslips.int_at("items.size"), at => pay_in(payslips, "items.{at}.due"))
+    total = (amounts.sum(each => each.0), amounts.sum(each => each.1), amounts.sum(each => each.2))
+    expect total == @model.pay(days, @model.lines(days))
+    expect pay_in(statement(@chain.ann, monday), "paid") == total
+  }
+}
+
 // ## A story
 
 // The days are on both sides of each tier's limit, and the times on both sides of UTC's midnight.
@@ -239,12 +311,29 @@ fn Story.work(edit self) {
   @go_to(23 * 1440 + 660, 0)
 }
 
+fn Story.run_payroll(edit self) {
+  @settle_some()
+  for _ in 0..2 { @correct_a_stretch() }
+  @set_a_wage()
+  @compare_statements()
+  @close_weeks()
+}
+
 fn play(seed: u64) {
   with_chain_in("America/New_York", chain => {
     expect admin().put("/policy/2027-03-23", json.encode(plain.terms_on(23))).status() == 204
     var story = Story { chain, rng: random.new(seed) }
     story.plan()
     story.work()
+    story.compare_statements()
+
+    story.go_to(29 * 1440 + 60, 0)
+    story.run_payroll()
+    for (monday, _) in weeks {
+      expect chain.pat.client.post("/weeks/2027-03-{monday}/reopen", "").status() == 204
+    }
+
+    story.run_payroll()
     story.compare_statements()
   })
 }
