@@ -1,9 +1,10 @@
 import keys { KeyChecks }
 import server/access_test { Customer }
-import server/scenarios
+import server/scenarios { Reply, anonymous }
+import server/two_worlds
 import ./scene {
-  add_person, admin, ask, close_week, fake_keys, go_to, hours_json, offer, publish, rule_on,
-  with_server,
+  Chain, add_chain, add_person, admin, ask, close_week, fake_keys, go_to, hours_json, offer,
+  publish, rule_on, with_server,
 }
 
 with scenarios
@@ -38,6 +39,7 @@ fn set_up_worker(name: Str) -> Customer {
   _ = offer(worker, shift, partner, none)
   _ = offer(partner, publish(manager, branch, partner, "23 09:00", "23 17:00"), worker, none)
   _ = scene.statement(worker, "01")
+  _ = add_person("{name}'s admin", "admin")
   Customer {
     people: [worker.client, partner.client, manager.client],
     staff: [payroll.client, admin()],
@@ -73,4 +75,47 @@ test "each route keeps workers and branches apart" {
     :shared_input("POST /requests", "branch_id"),
     :shared_input("POST /trades", "partner_id"),
   ])
+}
+
+// Ann and Bo both left early on the 2nd. Payroll gives Ann this wage and this finding, and then
+// closes the week.
+fn pay_ann(chain: Chain, hourly_cents: Int, initiator: Str) -> Reply {
+  wage = json.object().put("hourly_cents", hourly_cents).finish()
+  expect chain.pat.client.put("/workers/{chain.ann.id}/wage/2027-03-01", wage).status() == 204
+  expect rule_on(chain.pat, chain.ann, "02 15:00", "02 17:00", initiator).status() == 204
+  expect rule_on(chain.pat, chain.bo, "02 15:00", "02 17:00", "worker").status() == 204
+  close_week(chain.pat, "01")
+}
+
+// This finds each route by itself too, and compares refusals as well as replies.
+test "nobody but payroll and Ann can tell what she's paid" {
+  set_time_limit(10m)
+  two_worlds.run(with_server, worlds => {
+    chain = add_chain()
+    for worker in [chain.ann, chain.bo] {
+      _ = publish(chain.max, chain.north, worker, "02 09:00", "02 17:00")
+    }
+
+    scene.work([chain.ann, chain.bo], chain.north, "02 09:00", "02 15:00")
+    go_to("09 09:00")
+    _ = worlds.secretly_either(
+      owner: chain.ann.client,
+      outsiders: [chain.bo.client, chain.max.client, admin(), anonymous()],
+      () => pay_ann(chain, 1600, "manager"),
+      () => pay_ann(chain, 2000, "worker"),
+    )
+
+    // It can't make up these two by itself.
+    shift = publish(chain.max, chain.north, chain.ann, "10 09:00", "10 17:00")
+    expect chain.max.client.delete("/shifts/{shift}").status() == 204
+    policy = admin().get("/policy/2027-03-01").body
+    expect admin().put("/policy/2027-04-05", policy).status() == 204
+
+    worlds.also_get([
+      "/payslips?monday=2027-03-01",
+      "/weeks/2027-03-01/unexplained",
+      "/weeks/2027-03-01/workers/{chain.ann.id}",
+      "/weeks/2027-03-01/workers/{chain.bo.id}",
+    ])
+  })
 }

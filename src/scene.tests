@@ -51,32 +51,32 @@ pub data Chain {
   pat: Person,
 }
 
+pub fn add_chain() -> Chain {
+  chain = Chain {
+    north: admin().post("/branches", `{"name":"North"}`).int_at("id"),
+    south: admin().post("/branches", `{"name":"South"}`).int_at("id"),
+    ann: add_person("ann", "crew"),
+    bo: add_person("bo", "crew"),
+    max: add_person("max", "manager"),
+    sue: add_person("sue", "manager"),
+    pat: add_person("pat", "payroll"),
+  }
+
+  postings = [
+    (chain.north, chain.max.id),
+    (chain.south, chain.max.id),
+    (chain.south, chain.sue.id),
+  ]
+  for (branch, manager) in postings {
+    expect admin().put("/branches/{branch}/managers/{manager}", "").status() == 204
+  }
+
+  chain
+}
+
 pub fn with_chain(scene: fn(Chain)) { with_chain_in("UTC", scene) }
 
-pub fn with_chain_in(zone: Str, scene: fn(Chain)) {
-  with_server_in(zone, () => {
-    chain = Chain {
-      north: admin().post("/branches", `{"name":"North"}`).int_at("id"),
-      south: admin().post("/branches", `{"name":"South"}`).int_at("id"),
-      ann: add_person("ann", "crew"),
-      bo: add_person("bo", "crew"),
-      max: add_person("max", "manager"),
-      sue: add_person("sue", "manager"),
-      pat: add_person("pat", "payroll"),
-    }
-
-    postings = [
-      (chain.north, chain.max.id),
-      (chain.south, chain.max.id),
-      (chain.south, chain.sue.id),
-    ]
-    for (branch, manager) in postings {
-      expect admin().put("/branches/{branch}/managers/{manager}", "").status() == 204
-    }
-
-    scene(chain)
-  })
-}
+pub fn with_chain_in(zone: Str, scene: fn(Chain)) { with_server_in(zone, () => scene(add_chain())) }
 
 // Times are in March 2027 and in UTC, so "22 09:00" is nine o'clock on Monday the 22nd.
 pub fn stamp(when: Str) -> Text { "2027-03-{when.replace(" ", "T")}:00Z" }
