@@ -301,5 +301,35 @@ pub Migrations is db.Schema {
           execute function check_terms_are_open()
         """,
     ).ignorable(),
+    // A trade's partner makes the same move the other way.
+    db_rules.on_insert(
+      "change_is_what_was_requested",
+      "shift_change",
+      """
+        new.request_id is null or exists (
+          select 1 from request r
+          where r.id = new.request_id and case when r.worker_id = new.worker_id
+            then (r.old_branch_id, r.old_starts_at, r.old_ends_at, r.new_branch_id, r.new_starts_at, r.new_ends_at)
+              is not distinct from (new.old_branch_id, new.old_starts_at, new.old_ends_at,
+                new.new_branch_id, new.new_starts_at, new.new_ends_at)
+            else (r.new_branch_id, r.new_starts_at, r.new_ends_at, r.old_branch_id, r.old_starts_at, r.old_ends_at)
+              is not distinct from (new.old_branch_id, new.old_starts_at, new.old_ends_at,
+                new.new_branch_id, new.new_starts_at, new.new_ends_at)
+          end)
+        """,
+    ).ignorable(),
+    db_rules.on_update(
+      "request_is_only_answered",
+      "request",
+      """
+        old.status = 'pending'
+        and (new.worker_id, new.shift_id, new.partner_id, new.partner_shift_id,
+          new.old_branch_id, new.old_starts_at, new.old_ends_at,
+          new.new_branch_id, new.new_starts_at, new.new_ends_at)
+        is not distinct from (old.worker_id, old.shift_id, old.partner_id, old.partner_shift_id,
+          old.old_branch_id, old.old_starts_at, old.old_ends_at,
+          old.new_branch_id, old.new_starts_at, old.new_ends_at)
+        """,
+    ).ignorable(),
   ]
 }

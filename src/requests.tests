@@ -1,7 +1,9 @@
 import keys { KeyChecks }
 import tasks
 import server/scenarios
-import ./scene { ask, fake_keys, go_to, hours_json, is_refused, offer, publish, with_chain }
+import ./scene {
+  Chain, Person, ask, fake_keys, go_to, hours_json, is_refused, offer, publish, with_chain,
+}
 
 with scenarios
 with Keys, KeyChecks = fake_keys()
@@ -78,6 +80,34 @@ test "the database refuses to call a change the worker's without their approved 
       insert into shift_change (worker_id, shift_id, initiator, made_by, made_at, request_id)
       values ({chain.ann.id}, 1, 'worker', {chain.max.id}, now(), {request_id})
       """)
+  })
+}
+
+// Tries to record that the worker gave up the 5th from 09:00 to `end`, by request 1.
+fn is_drop_refused(chain: Chain, worker: Person, end: Str) -> Bool {
+  is_refused("""
+    insert into shift_change (
+      worker_id, shift_id, initiator, made_by, made_at, request_id,
+      old_branch_id, old_starts_at, old_ends_at)
+    values (
+      {worker.id}, 1, 'worker', {chain.max.id}, now(), 1,
+      {chain.north}, {scene.moment("05 09:00")}, {scene.moment(end)})
+    """)
+}
+
+test "the database lets a request stand for just the change that it asked for, once" {
+  with_chain(chain => {
+    shift = publish(chain.max, chain.north, chain.ann, "05 09:00", "05 17:00")
+    expect offer(chain.ann, shift, chain.bo, none).int_at("id") == 1
+    expect is_refused("update request set old_ends_at = old_ends_at + interval '3 hours'")
+    expect is_drop_refused(chain, chain.ann, "05 17:00")
+
+    expect not is_refused("update request set status = 'approved'")
+    expect is_refused("update request set status = 'pending'")
+    expect is_drop_refused(chain, chain.ann, "05 20:00")
+    expect is_drop_refused(chain, chain.bo, "05 17:00")
+    expect not is_drop_refused(chain, chain.ann, "05 17:00")
+    expect is_drop_refused(chain, chain.ann, "05 17:00")
   })
 }
 

@@ -62,11 +62,7 @@ pub fn add_chain() -> Chain {
     pat: add_person("pat", "payroll"),
   }
 
-  postings = [
-    (chain.north, chain.max.id),
-    (chain.south, chain.max.id),
-    (chain.south, chain.sue.id),
-  ]
+  postings = [(chain.north, chain.max.id), (chain.south, chain.max.id), (chain.south, chain.sue.id)]
   for (branch, manager) in postings {
     expect admin().put("/branches/{branch}/managers/{manager}", "").status() == 204
   }
