@@ -136,3 +136,36 @@ test "a closing whose reply is lost isn't paid twice" {
     expect chain.pat.client.get("/payslips").int_at("items.size") == 1
   })
 }
+
+test "reopening a week opens no other, and closing it again fixes it again" {
+  with_chain(chain => {
+    leave_early(chain)
+    _ = settle_on(chain, "manager")
+    for monday in ["15", "22"] { expect close_week(chain.pat, monday).status() == 200 }
+
+    expect chain.pat.client.post("/weeks/2027-03-22/reopen", "").status() == 204
+    expect chain.pat.client.get("/weeks").json_at("items")
+      == `[{"monday":"2027-03-22","is_closed":false},{"monday":"2027-03-15","is_closed":true}]`
+    expect settle_on(chain, "worker") == 204
+    expect close_week(chain.pat, "22").int_at("payslips") == 1
+    expect chain.ann.client.get("/payslips").int_at("items.1.due.premium_cents") == -2400
+    expect settle_on(chain, "manager") == 409
+  })
+}
+
+test "when a closing races a rise, the payslip has it only if it was allowed" {
+  with_chain(chain => {
+    leave_early(chain)
+    _ = settle_on(chain, "worker")
+    (rise, closer) = ("/workers/{chain.ann.id}/wage/2027-03-22", each(0, 1))
+    statuses = tasks.map_index(2, i => {
+      if i == closer { return close_week(chain.pat, "22").status() }
+      chain.pat.client.put(rise, `{"hourly_cents":1500}`).status()
+    })
+
+    paid = chain.ann.client.get("/payslips").int_at("items.0.due.wage_cents")
+    expect statuses[closer] == 200
+    expect [(204, 9000), (409, 7200)].has((statuses[1 - closer], paid))
+    expect earned(chain.ann, "22").wage_cents == paid
+  })
+}

@@ -57,3 +57,17 @@ test "work that comes to light after closing is still paid" {
       == `{"worked_minutes":120,"wage_cents":2400,"premium_cents":0}`
   })
 }
+
+test "a stretch may end where a closed week begins, but not reach into it" {
+  with_chain(chain => {
+    go_to("16 09:00")
+    expect close_week(chain.pat, "08").status() == 200
+    expect send(chain.pat, chain.ann, [], [hours_json(chain.north, "07 22:00", "08 00:01")])
+        .text_at("code")
+      == "week_closed"
+    expect send(chain.pat, chain.ann, [], [hours_json(chain.north, "07 22:00", "08 00:00")])
+        .status()
+      == 204
+    expect chain.bo.client.get("/workers/{chain.bo.id}/corrections").int_at("items.size") == 0
+  })
+}

@@ -40,3 +40,28 @@ test "the crew are hired with a wage, and only payroll changes it" {
     expect chain.pat.client.put("/workers/{chain.max.id}/wage/2027-03-08", body).status() == 404
   })
 }
+
+test "a new policy needs its own longest notice too, and never begins today" {
+  with_chain(chain => {
+    no_tiers = `{"tiers":[],"grace_minutes":0,"break_minutes":0}`
+    expect admin().put("/policy/2027-03-01", no_tiers).status() == 204
+    _ = publish(chain.max, chain.north, chain.ann, "14 09:00", "14 17:00")
+
+    expect admin().put("/policy/2027-03-03", three_days).text_at("code") == "too_soon"
+    expect admin().put("/policy/2027-03-04", three_days).status() == 204
+    expect admin().put("/policy/2027-03-01", no_tiers).text_at("code") == "too_soon"
+    expect admin().put("/policy/2027-03-02", no_tiers).status() == 204
+  })
+}
+
+test "a day has the latest policy to begin by then, as it was last set" {
+  with_chain(chain => {
+    (second, third) = (three_days.replace("75", "80"), three_days.replace("75", "90"))
+    for (day, body) in [("10", second), ("05", three_days), ("10", third)] {
+      expect admin().put("/policy/2027-03-{day}", body).status() == 204
+    }
+
+    expect chain.ann.client.get("/policy/2027-03-09").body == three_days
+    expect chain.ann.client.get("/policy/2027-03-10").body == third
+  })
+}
