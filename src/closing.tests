@@ -35,6 +35,7 @@ test "payroll closes a week once it's over and explained" {
       == `{"worked_minutes":360,"wage_cents":7200,"premium_cents":2400}`
     expect chain.bo.client.get("/payslips").int_at("items.size") == 0
     expect chain.max.client.get("/payslips").status() == 403
+    expect scene.admin().get("/payslips").status() == 403
   })
 }
 

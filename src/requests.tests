@@ -155,3 +155,15 @@ test "a shift that's offered to two people goes to only one" {
     expect chain.ann.client.get("/weeks/2027-03-01/shifts").int_at("items.size") == 1
   })
 }
+
+test "a swap is for the partner's own shift, as it was when it was offered" {
+  with_chain(chain => {
+    anns = publish(chain.max, chain.north, chain.ann, "05 09:00", "05 17:00")
+    bos = publish(chain.max, chain.north, chain.bo, "06 09:00", "06 17:00")
+    expect offer(chain.ann, anns, scene.add_person("cy", "crew"), bos).status() == 404
+
+    id = offer(chain.ann, anns, chain.bo, bos).int_at("id")
+    _ = chain.max.client.put("/shifts/{bos}", hours_json(chain.north, "06 09:00", "06 21:00"))
+    expect chain.bo.client.post("/requests/{id}/approve", "").text_at("code") == "out_of_date"
+  })
+}

@@ -79,3 +79,12 @@ test "a retry doesn't publish twice, even if a reply is lost" {
     expect chain.ann.client.get("/weeks/2027-03-22/shifts").int_at("items.size") == 1
   })
 }
+
+test "a manager who's taken off a branch loses just that one, and nobody else does" {
+  with_chain(chain => {
+    expect scene.admin().delete("/branches/{chain.south}/managers/{chain.max.id}").status() == 204
+    expect try_publish(chain.max, chain.south, chain.ann, "22 09:00", "22 17:00").status() == 403
+    expect try_publish(chain.max, chain.north, chain.ann, "22 09:00", "22 17:00").status() == 201
+    expect try_publish(chain.sue, chain.south, chain.bo, "22 09:00", "22 17:00").status() == 201
+  })
+}

@@ -260,3 +260,22 @@ test "a premium is priced at the wage of its own day" {
     expect statement(chain.ann, "22").int_at("differences.0.hourly_cents") == 2000
   })
 }
+
+test "an overnight stretch is shown in both of its weeks" {
+  with_chain(chain => {
+    work([chain.ann], chain.north, "07 22:00", "08 01:00")
+    expect ["01", "08", "15"].map(
+      monday => statement(chain.ann, monday).int_at("matches.unpromised.size")
+    ) == [1, 1, 0]
+  })
+}
+
+test "a statement says whether each difference was cut, moved or added" {
+  with_chain(chain => {
+    shift = publish(chain.max, chain.north, chain.ann, "22 09:00", "22 17:00")
+    go_to("21 09:00")
+    _ = chain.max.client.put("/shifts/{shift}", hours_json(chain.south, "22 11:00", "22 19:00"))
+    shown = statement(chain.ann, "22")
+    expect [0, 1, 2].map(at => shown.text_at("differences.{at}.kind")) == ["cut", "moved", "added"]
+  })
+}
