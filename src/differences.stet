@@ -122,7 +122,6 @@ fn History.pieces_in(self, during: Span, day: Day) -> List<Piece> {
 
   deadline = day.number - day.policy.full_notice_days()
   spans = during.cut_at(@edges() + [day.span.start, day.span.end])
-  prove every each in spans { @is_uniform(each, day) }
   spans.map(each => @piece(each, day, deadline))
 }
 
@@ -169,7 +168,11 @@ fn History.is_in_grace(self, pieces: [Piece], at: Int, day: Day) -> Bool {
   }
 
   (start, end) = (pieces[first].span.start, pieces[last].span.end)
+
+  // The run goes as far back as it can.
   prove start == day.surroundings().start or whereabouts_at(self, day, start - 1) != whereabouts
+
+  // And as far on.
   prove end == day.surroundings().end or whereabouts_at(self, day, end) != whereabouts
   prove every minute in pieces[at].span.start..pieces[at].span.end {
     outlasts_grace(self, day, minute) == (end - start > day.policy.grace_minutes)
@@ -245,7 +248,7 @@ pub fn History.differences_on(self, day: Day) -> List<Difference> {
   claim percent_in(result) == total_percent(self, day, day.span.end)
 
   var differences = List<Difference>()
-  spec var done: Int = day.span.start
+  spec var done: Int = day.span.start  // The minutes before this have been judged.
   pieces = @pieces_in(day.surroundings(), day)
   for at, piece in pieces {
     invariant done
@@ -260,6 +263,7 @@ pub fn History.differences_on(self, day: Day) -> List<Difference> {
 
     if not day.span.has(piece.span.start) { continue }
 
+    // No minute is skipped or taken twice, and no piece crosses midnight.
     prove done == piece.span.start and piece.span.end <= day.span.end
     found = @difference(pieces, at, day)
     proof minutes.total_grows(self, day, piece.span, found?.verdict.percent else 0)

@@ -130,7 +130,6 @@ pub proof fn total_grows(history: History, day: Day, during: Span, percent: Int)
   claim total_percent(history, day, during.end)
     == total_percent(history, day, during.start) + (during.end - during.start) * percent
 
-  range_list_join(day.span.start, during.start, during.end)
   sum_bounds(
     range_list(during.start, during.end),
     minute => percent_at(history, day, minute),
@@ -150,7 +149,4 @@ pub proof fn run_decides_grace(history: History, day: Day, minute: Int, start: I
   require end > minute + grace or whereabouts_at(history, day, end) != whereabouts
 
   claim outlasts_grace(history, day, minute) == (end - start > grace)
-
-  spec first = max(start, minute - grace)
-  prove if end - start > grace { lasts(history, day, whereabouts, first, first + grace) }
 }

@@ -154,7 +154,6 @@ fn differences_in(history: History, days: [PaidDay], week: Span) -> List<PaidDif
 
   var listed = List<PaidDifference>()
   for at, paid in days {
-    invariant premium_in(listed) == premium_of(history, days[..at])
     invariant every each in listed {
       any done in days[..at] { is_from(history, done, each) }
     }
@@ -221,16 +220,6 @@ proof fn unexplained_is_listed(history: History, days: [PaidDay], listed: [PaidD
 
   claim is_explained(history, days)
     == every each in listed { each.difference.verdict.cause != :unexplained }
-
-  prove every each in listed {
-    if is_explained(history, days) { each.difference.verdict.cause != :unexplained }
-  } by {
-    prove every paid in days {
-      if is_from(history, paid, each) {
-        verdict_at(history, paid.day, each.difference.span.start) == each.difference.verdict
-      }
-    }
-  }
 }
 
 proof fn days_are_apart(days: [PaidDay], week: Span) {

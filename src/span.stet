@@ -60,9 +60,6 @@ pub fn Span.cut_at(self, edges: [Minute]) -> List<Span> {
     invariant pieces.sum(piece => piece.end - piece.start) == start - @start
     invariant @start <= start <= @end and are_tiles(pieces, Span { start: @start, end: start })
     invariant every done in sorted[..at] { done <= start or done >= @end }
-    invariant every piece in pieces {
-      every each in sorted { not piece.start < each < piece.end }
-    }
 
     if start < edge < @end {
       pieces.push(Span { start, end: edge })
