@@ -24,12 +24,12 @@ None.
 - Time that has passed can't be rescheduled. So a shift that has begun can be shortened or extended, but not deleted.
 - A shift, a stretch that payroll adds, or a settlement is 24 hours at most, and dates are in the years 2000 to 2999.
 - Clocking in rounds down to the minute, and clocking out rounds up. A stretch that's still open is paid up to now.
-- The grace covers an unbroken difference only if all of it fits, even where it runs past midnight or into another week.
+- The grace covers an unbroken difference only if all of it fits, even where it runs past midnight or into another week. Each day's part goes by that day's limit.
 - Breaks are unpaid. Minutes in a break or the grace earn no premium, unless payroll settles them on a manager.
 - A difference that's settled on a manager is priced as an amendment on the day. A settlement lapses for minutes whose clocked place is then corrected.
 - A statement takes the rest of the week to go as it's scheduled, so it shows premiums that are still to come, but only wages for time clocked.
 - Wages and premiums are each rounded up to the cent, once a week. There's no overtime or tax.
 - Where a policy's tiers overlap, the best one is paid. Once any shift has been posted, a new policy can't begin sooner than the longest notice in it or in the one it replaces.
-- A week can be closed from an hour after it ends. Its clock, settlements and wages are then fixed until payroll reopens it. Closing it again issues payslips for the difference, which may be negative.
+- A week can be closed from an hour after it ends. Its clock, settlements, wages and policy are then fixed until payroll reopens it. Closing it again issues payslips for the difference, which may be negative.
 - A statement works out what's earned by today's rules, even in a closed week. If that's not what was paid, nothing more is paid until payroll reopens the week.
 - The admin sets a starting wage but can't read anyone's pay. They hand out every token, though, so they have to be trusted.

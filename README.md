@@ -31,7 +31,7 @@ Build it with `stet build`, which writes tmp/main. It needs Postgres 14 or later
     export ADMIN_TOKEN=$(openssl rand -hex 16) TIME_ZONE=America/New_York
     kit/bin/with-database tmp/main &
 
-That uses a development database. In production, set DATABASE_URL and run the program itself. It listens on HOST and PORT (127.0.0.1:8080), and HOSTS lists the names that it answers to. TIME_ZONE can't change after the first start.
+That uses a development database. In production, set DATABASE_URL and run the program itself. It listens on HOST and PORT (127.0.0.1:8080), and HOSTS lists the names that it answers to. TIME_ZONE can't change after the first start, and Postgres has to know that zone too, with the same rules.
 
 Once it says that it's ready, this posts a shift five days ahead, and shows the premium to come:
 
@@ -94,13 +94,29 @@ A statement has what's `earned` and `paid`, the `matches` of worked stretches to
 
 **Proved,** of the rules, for any history that they're given:
 - A week's wages cover each clocked minute once, at its day's wage, and are rounded up by less than a cent.
+- A week's premium is the sum of each minute's own percentage of its own day's wage, rounded up by less than a cent.
+- The differences have each minute that differs, once and in order, with that minute's cause, percentage and wage.
+- Where the clock and the schedule disagree, the latest settlement that still fits them decides. Failing that, time that was added late and neither accepted nor worked needs no explanation. Nor does time off between two stretches that are at most a break apart, or a difference that fits in the grace as a whole, even across midnight. Any other is unexplained.
+- Such a minute earns a premium only if it's settled on a manager. If it's also not as promised, it earns the percentage for no notice.
+- Working out a worker's payslip fails if any minute of their week is unexplained, and only then. Otherwise it brings what they've been paid for the week to just what they've earned.
 - Only a minute that a manager initiated earns a premium. One that the worker last changed earns none, unless payroll finds that a manager overruled it.
 - A promised minute that a manager cancels at short notice earns the policy's percentage. Accepting the change makes no difference to that, and shorter notice never earns less.
 - A minute that a manager adds or moves at short notice earns the policy's percentage once it's worked, accepted or not. If the worker wasn't due at that branch when a day began, it earns at least the percentage for that day's notice, whatever was posted and withdrawn earlier. If it's taken off and put back at the same branch on one day, it keeps its notice.
+- An added minute that a manager withdraws earns a cut's percentage if the worker had accepted it, and otherwise nothing.
 - A minute that's scheduled and worked as promised earns no premium.
 - Deleting a shift and creating it again, with no other change for that worker in between, is paid as follows. On one day, every minute is as one edit would have left it. Days apart, up to the minute's own day, a minute that comes back is as if it had been edited away and back on those days. One that ends up cut or as promised is judged as one edit on the later day, if the deletion is at short notice and the new shift is under 8 hours from the old.
 - A stretch is matched to every promised shift that it overlaps, and is left unmatched only if none is under 8 hours away.
 
-**Only tested:** adding the minutes' premiums up (against a plain model), the grace and breaks, finding the promised shifts, time zones, reading a week from the database, closing, races, and who may call what. A script closes a week of 5,000 workers on the built program.
+**Where the proofs stop.** They begin with a worker's changes, stretches, settlements, wages and policies already read, and end before anything is saved or sent. They cover calls that return, so not a panic or a timeout. That a week's days follow each other without a gap is checked on every call. [src/minutes.stet](src/minutes.stet) says what they take one minute to earn.
 
-**Checked by the database on every write:** nobody has two shifts or two stretches at once, a change counts as a worker's only with their approved request, and payslips and the record of changes are never rewritten.
+**Only tested:**
+- Reading a week from the database, time zones, finding the promised shifts, what a statement shows, and that a closing goes through every worker and saves their payslips. Generated stories of a Sunday, Monday and Tuesday go through the routes, and their statements and payslips are compared with a separate model of each minute. They have midnights, a change of policy, rises, requests, acceptances, the grace, breaks, settlements, corrections and reopening. Trades have only examples.
+- Who may call what, and that a manager keeps to their own branches.
+- That no reply to another worker, a manager, the admin or a stranger depends on a worker's wage or on who a difference was settled on. Ids are consecutive, so a gap does show that someone else clocked in or got a payslip.
+- Races and lost replies. A script closes a week of 5,000 workers on the built program.
+
+**Checked by the database on every write,** whichever route sends it:
+- Nobody has two shifts or two stretches at once.
+- A change counts as a worker's only with their approved request or trade, once, and for just the hours in it. A request is never altered, apart from being answered once.
+- Payslips, the record of changes and the time zone are never rewritten.
+- A closed week's clocked minutes, settlements, wages and policy stay as they are, and a week that isn't over can't be closed. Another program that writes during a closing is held to this only if it's serializable, as the server is. That a change or an acceptance isn't backdated is left to the code.
