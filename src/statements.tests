@@ -48,6 +48,40 @@ test "deleting a shift and creating it again pays the same as editing it" {
   })
 }
 
+test "a cut keeps its notice when another shift near it is saved, extended or created again" {
+  with_chain(chain => {
+    morning = publish(chain.max, chain.north, chain.ann, "22 06:00", "22 10:00")
+    evening = publish(chain.max, chain.north, chain.ann, "22 16:00", "22 20:00")
+    delete_at(chain, "12 09:00", morning)
+
+    go_to("22 05:00")
+    (end, added_cents) = each(("22 20:00", 0), ("22 21:00", 600))
+    if each(false, true) {
+      delete_at(chain, "22 05:00", evening)
+      _ = publish(chain.max, chain.north, chain.ann, "22 16:00", end)
+    } else {
+      _ = chain.max.client.put("/shifts/{evening}", hours_json(chain.north, "22 16:00", end))
+    }
+
+    expect statement(chain.ann, "22").int_at("differences.0.notice_days") == 10
+    expect earned(chain.ann, "22").premium_cents == 4 * 240 + added_cents
+  })
+}
+
+test "a deleted shift that comes back is an edit, though another was edited in between" {
+  with_chain(chain => {
+    morning = publish(chain.max, chain.north, chain.ann, "22 06:00", "22 10:00")
+    evening = publish(chain.max, chain.north, chain.ann, "22 16:00", "22 20:00")
+    delete_at(chain, "12 09:00", morning)
+    _ = chain.max.client.put("/shifts/{evening}", hours_json(chain.north, "22 16:00", "22 20:00"))
+
+    // Two hours are cut on the day, at 100%.
+    go_to("22 05:00")
+    _ = publish(chain.max, chain.north, chain.ann, "22 06:00", "22 08:00")
+    expect earned(chain.ann, "22").premium_cents == 2400
+  })
+}
+
 test "a call-in on the day has no notice, though the same hours were once posted and withdrawn" {
   with_chain(chain => {
     _ = chain.pat.client.put("/workers/{chain.ann.id}/wage/2027-03-01", `{"hourly_cents":1600}`)
