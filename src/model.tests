@@ -16,8 +16,8 @@ data Step { days_later: Wait, action: Action, is_request: Bool, is_accepted: Boo
 
 fn Hours.slot(self) -> Slot { hours(@start, min(@start + @length, 24), @branch) }
 
-// A change, and the branch for each hour after it. 0 is off.
-data Event { change: Change, schedule: List<Int> }
+// A change, and the shifts and the branch for each hour after it. 0 is off.
+data Event { change: Change, shifts: List<Slot>, schedule: List<Int> }
 
 fn branch_in(slot: Slot?, hour: Int) -> Int {
   if slot is some(found) and found.span.start <= at(hour) < found.span.end {
@@ -58,7 +58,7 @@ fn play(steps: [Step]) -> (List<Event>, List<Slot>) {
     }
 
     schedule = List.filled_by(24, hour => shifts.sum(shift => branch_in(shift, hour)))
-    events.push(Event { change, schedule })
+    events.push(Event { change, shifts, schedule })
   }
 
   (events, shifts)
@@ -156,6 +156,19 @@ test "deleting and creating in place of every edit changes nothing" (steps: List
   }
 
   expect reckoned(recreated, shifts) == reckoned(changes, shifts)
+}
+
+test "saving every shift as it is, after each change, changes nothing" (steps: List<Step>) {
+  (events, shifts) = play(steps)
+  var saved = List<Change>()
+  for Event { change, shifts: current, .. } in events {
+    saved.push(change)
+    for shift in current {
+      saved.push(Change { before: shift, after: shift, by: :manager, made_on: change.made_on })
+    }
+  }
+
+  expect reckoned(saved, shifts) == reckoned(events.map(event => event.change), shifts)
 }
 
 test "accepting changes never lowers a premium" (steps: List<Step>) {

@@ -294,3 +294,36 @@ pub proof fn recreating_is_editing_away_and_back(
     )
   }
 }
+
+// ## Editing another shift
+
+// Whether a manager edits a shift that doesn't have the minute. It keeps some of its own hours, and
+// takes no more than it had of any shift that the minute was taken from.
+spec fn is_edit_elsewhere(edited: Change, earlier: [Change], minute: Int) -> Bool {
+  was = edited.before?.span else return false
+  now = edited.after?.span else return false
+  edited.by == :manager
+    and not was.has(minute)
+    and not now.has(minute)
+    and now.shared_minutes(was) > 0
+    and every change in earlier {
+      if change.before is some(shift) and shift.span.has(minute) {
+        now.shared_minutes(shift.span) <= was.shared_minutes(shift.span)
+      }
+    }
+}
+
+// However near it is, such an edit makes no difference to a cut, then or later.
+pub proof fn another_shift_leaves_a_cut_alone(
+  earlier: [Change],
+  edited: Change,
+  later: [Change],
+  target: Target,
+) {
+  require is_edit_elsewhere(edited, earlier, target.minute)
+  claim are_alike(replayed(earlier + [edited] + later, target), replayed(earlier + later, target))
+
+  if not later.is_empty() {
+    another_shift_leaves_a_cut_alone(earlier, edited, later[..later.size - 1], target)
+  }
+}
