@@ -19,6 +19,7 @@ When a manager puts back a minute that has been off the schedule since an earlie
 Deleting a shift and creating it again pays the same as editing it, within these limits:
 - On one day, it always pays as one edit.
 - Days apart, hours that end up as promised still earn nothing, and cuts are paid as one edit on the later day. If the new shift is 8 hours or more from the old, it's another shift, and the cut counts from the deletion.
+- Editing another shift leaves that cut as it is, and so does deleting another and creating it again. The result is taken for the first shift only if it's closer to that than to its own old hours, or takes over some of the deleted ones.
 - Added or moved hours that come back on a later day pay the same as editing them away and back on those two days.
 - A deletion with full notice is final, so hours that come back at short notice count as added.
 
@@ -105,6 +106,7 @@ A statement has what's `earned` and `paid`, the `matches` of worked stretches to
 - An added minute that a manager withdraws earns a cut's percentage if the worker had accepted it, and otherwise nothing.
 - A minute that's scheduled and worked as promised earns no premium.
 - Deleting a shift and creating it again, with no other change for that worker in between, is paid as follows. On one day, every minute is as one edit would have left it. Days apart, up to the minute's own day, a minute that comes back is as if it had been edited away and back on those days. One that ends up cut or as promised is judged as one edit on the later day, if the deletion is at short notice and the new shift is under 8 hours from the old.
+- An edit to another shift makes no difference to a cut, then or later, if that shift keeps some of its own hours and takes over none of the deleted one's.
 - A stretch is matched to every promised shift that it overlaps, and is left unmatched only if none is under 8 hours away.
 
 **Where the proofs stop.** They begin with a worker's changes, stretches, settlements, wages and policies already read, and end before anything is saved or sent. They cover calls that return, so not a panic or a timeout. That a week's days follow each other without a gap is checked on every call. [src/minutes.stet](src/minutes.stet) says what they take one minute to earn.

@@ -98,14 +98,36 @@ fn model_percent(events: [Event], hour: Int) -> Int {
   if promised == 0 and not was_accepted { return 0 }
   removed = since.find_last_where(event => branch_in(event.change.before, hour) != 0)
     else panic("it's gone")
-  gone = since[removed].change.before else panic("it had the hour")
-  back = since[removed..].first_where(event => {
-    event.change.after is some(new)
-      and new.span.start < gone.span.end + 480
-      and gone.span.start < new.span.end + 480
-  })
+  model_rate(day_of_cut(since[removed..].map(event => event.change)), [20, 50, 100])
+}
 
-  model_rate(back?.change.made_on else since[removed].change.made_on, [20, 50, 100])
+fn common_hours(a: Slot, b: Slot) -> Int {
+  List
+    .filled_by(24, hour => hour)
+    .count(hour => branch_in(a, hour) != 0 and branch_in(b, hour) != 0)
+}
+
+fn hours_between(a: Slot, b: Slot) -> Int {
+  max(max(a.span.start - b.span.end, b.span.start - a.span.end), 0) / 60
+}
+
+// The day of the first change, which takes a shift off, or else of the one that brings it back.
+fn day_of_cut(changes: [Change]) -> Int {
+  gone = changes[0].before else panic("it had the hour")
+  var away = List<Slot>()  // The other shifts, latest first.
+  for index, change in changes {
+    if index > 0 and change.before is some(shift) { away.insert(0, shift) }
+    new = change.after else continue
+    is_another = away.any(other => {
+      hours_between(new, other) <= hours_between(new, gone)
+        and common_hours(new, gone) <= common_hours(other, gone)
+    })
+
+    if hours_between(new, gone) < 8 and not is_another { return change.made_on }
+    if away.find_where(other => common_hours(new, other) > 0) is some(back) { away.remove(back) }
+  }
+
+  changes[0].made_on
 }
 
 fn model_rate(made_on: Int, percents: [Int]) -> Int {

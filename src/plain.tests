@@ -5,6 +5,12 @@ import json { Json }
 
 pub data Period { id: Int = 0, branch: Int, start: Int, end: Int }
 
+fn Period.overlap(self, other: Period) -> Int {
+  max(min(@end, other.end) - max(@start, other.start), 0)
+}
+
+fn Period.gap(self, other: Period) -> Int { max(max(@start - other.end, other.start - @end), 0) }
+
 pub fn place_in(period: Period?, minute: Int) -> Int {
   if period is some(found) and found.start <= minute < found.end { found.branch } else { 0 }
 }
@@ -88,11 +94,19 @@ fn placed_on(events: [Event], minute: Int, branch: Int) -> Int {
 fn cut_on(events: [Event], minute: Int) -> Int {
   at = events.find_last_where(event => place_in(event.before, minute) != 0) else panic("it's gone")
   gone = events[at].before else panic("it had the minute")
-  back = events[at..].first_where(event => {
-    event.after is some(new) and new.start < gone.end + 480 and gone.start < new.end + 480
-  })
+  var away = List<Period>()  // The other shifts that have been taken off since, latest first.
+  for index, event in events[at..] {
+    if index > 0 and event.before is some(shift) { away.insert(0, shift) }
+    new = event.after else continue
+    is_another = away.any(other => {
+      new.gap(other) <= new.gap(gone) and new.overlap(gone) <= other.overlap(gone)
+    })
 
-  back?.day else events[at].day
+    if new.gap(gone) < 480 and not is_another { return event.day }
+    if away.find_where(other => new.overlap(other) > 0) is some(back) { away.remove(back) }
+  }
+
+  events[at].day
 }
 
 fn Model.tolerance(self, minute: Int) -> Text {

@@ -26,9 +26,50 @@ pub data Target { minute: Int, day: DayNumber, deadline: Int }
 // of that day, so that a deletion and a creation can be one edit.
 pub data Placement { branch_id: Int, on: DayNumber }
 
+// Shifts that are off the schedule, latest first. A List can be full, so the proofs couldn't take
+// it that a replay returns.
+pub type Shelf = empty | holds(Span, Frozen<Shelf>)
+
+// Takes out the latest shift that `new` overlaps.
+fn Shelf.without(self, new: Span) -> Shelf {
+  :holds(shift, rest) = self else return :empty
+  if new.shared_minutes(shift) > 0 {
+    rest.value
+  } else {
+    :holds(shift, Frozen.of(rest.without(new)))
+  }
+}
+
+// Whether `new` could as well be one of these as `deleted`: it's as close to that one, and has no
+// more of the deleted hours than that one had.
+fn Shelf.accounts_for(self, new: Span, deleted: Span) -> Bool {
+  :holds(shift, rest) = self else return false
+  (new.gap_to(shift) <= new.gap_to(deleted)
+      and new.shared_minutes(deleted) <= shift.shared_minutes(deleted))
+    or rest.accounts_for(new, deleted)
+}
+
 // A manager took the minute away at short notice. `shift` is what it was part of, until that's
-// created again.
-pub data Removal { on: DayNumber, shift: Span? }
+// created again. `others` have been taken off since, and aren't back. That includes one that's
+// being edited, as an edit takes its shift off and then puts it back.
+pub data Removal { on: DayNumber, shift: Span?, others: Shelf = :empty }
+
+fn Removal.after_other_removal(self, other: Span) -> Removal {
+  if @shift is none { return self }
+  Removal { ..self, others: :holds(other, Frozen.of(@others)) }
+}
+
+fn Removal.after_other_placement(self, new: Span, on: DayNumber) -> Removal {
+  deleted = @shift else return self
+
+  // The deleted shift is back without this minute, so that's an edit, and it's made now. Otherwise
+  // a manager could delete early, and pay less for what they only decide later.
+  if deleted.is_near(new) and not @others.accounts_for(new, deleted) {
+    return Removal { on, shift: none }
+  }
+
+  Removal { ..self, others: @others.without(new) }
+}
 
 pub data Standing {
   posted: Place = :off,    // The schedule at the deadline.
@@ -49,27 +90,26 @@ pub fn Standing.amended_on(self) -> DayNumber? { @removal?.on else @placement?.o
 fn posted_as(place: Place) -> Standing { Standing { posted: place, promised: place } }
 
 // A minute that has been off since an earlier day has lost the notice that it had.
-fn Standing.as_of(self, day: DayNumber) -> Standing {
+fn Standing.as_of(take self, day: DayNumber) -> Standing {
   if @removal is some(removal) and removal.on < day { return Standing { ..self, placement: none } }
   self
 }
 
-fn Standing.after_removal(self, shift: Slot, on: DayNumber, target: Target) -> Standing {
-  if not shift.span.has(target.minute) { return self }
+fn Standing.after_removal(take self, shift: Slot, on: DayNumber, target: Target) -> Standing {
+  if not shift.span.has(target.minute) {
+    removal = @removal else return self
+    return Standing { ..self, removal: removal.after_other_removal(shift.span) }
+  }
+
   if on <= target.deadline { return posted_as(:off) }
   Standing { ..self, removal: Removal { on, shift: shift.span } }
 }
 
-fn Standing.after_placement(self, shift: Slot, change: Change, target: Target) -> Standing {
+fn Standing.after_placement(take self, shift: Slot, change: Change, target: Target) -> Standing {
   on = change.made_on
   if not shift.span.has(target.minute) {
-    // The deleted shift is back without this minute, so that's an edit, and it's made now.
-    // Otherwise a manager could delete early, and pay less for what they only decide later.
-    if @removal?.shift is some(deleted) and deleted.is_near(shift.span) {
-      return Standing { ..self, removal: Removal { on, shift: none } }
-    }
-
-    return self
+    removal = @removal else return self
+    return Standing { ..self, removal: removal.after_other_placement(shift.span, on) }
   }
 
   place = Place.at(shift.branch_id)
@@ -90,14 +130,14 @@ fn Standing.after_placement(self, shift: Slot, change: Change, target: Target) -
 }
 
 // A request only speaks for the minutes that it alters, so the rest keep their premiums.
-fn Standing.after_request(self, change: Change, target: Target) -> Standing {
+fn Standing.after_request(take self, change: Change, target: Target) -> Standing {
   place = span.place_in(change.after, target.minute)
   if place == span.place_in(change.before, target.minute) { return self }
   if change.made_on <= target.deadline { return posted_as(place) }
   Standing { posted: @posted, promised: place }
 }
 
-pub fn Standing.after(self, change: Change, target: Target) -> Standing {
+pub fn Standing.after(take self, change: Change, target: Target) -> Standing {
   // The schedule follows each change that's made to it in time.
   spec was = span.place_in(change.before, target.minute)
   spec now = span.place_in(change.after, target.minute)
@@ -313,6 +353,16 @@ spec fn is_edit_elsewhere(edited: Change, earlier: [Change], minute: Int) -> Boo
     }
 }
 
+proof fn deleted_shift_had_the_minute(changes: [Change], target: Target) {
+  claim if replayed(changes, target).removal?.shift is some(deleted) {
+    deleted.has(target.minute) and any change in changes { change.before?.span == deleted }
+  }
+
+  if not changes.is_empty() {
+    deleted_shift_had_the_minute(changes[..changes.size - 1], target)
+  }
+}
+
 // However near it is, such an edit makes no difference to a cut, then or later.
 pub proof fn another_shift_leaves_a_cut_alone(
   earlier: [Change],
@@ -323,7 +373,9 @@ pub proof fn another_shift_leaves_a_cut_alone(
   require is_edit_elsewhere(edited, earlier, target.minute)
   claim are_alike(replayed(earlier + [edited] + later, target), replayed(earlier + later, target))
 
-  if not later.is_empty() {
+  if later.is_empty() {
+    deleted_shift_had_the_minute(earlier, target)
+  } else {
     another_shift_leaves_a_cut_alone(earlier, edited, later[..later.size - 1], target)
   }
 }

@@ -38,6 +38,24 @@ test "a deletion counts from the day on which the shift comes back" {
   expect standing_at(16, deleted + [amended(1, none, hours(33, 41))]).amended_on() == today - 10
 }
 
+test "a new shift isn't the deleted one if it could as well be another that was taken off since" {
+  (morning, evening, night) = (hours(6, 10), hours(16, 20), hours(21, 23))
+  deleted = [posted(morning), posted(evening), posted(night), amended(10, morning, none)]
+  cleared = deleted[..] + [amended(5, evening, none), amended(5, night, none)]
+  for (new, notice) in [
+    (evening, 10),
+    (hours(12, 14), 10),  // It's as close to the one as to the other.
+    (hours(11, 14), 1),
+    (hours(9, 20), 1),
+  ] {
+    expect standing_at(6, cleared + [amended(1, none, new)]).amended_on() == today - notice
+  }
+
+  // Once the evening is back, a further shift can only be the morning's.
+  back = cleared + [amended(3, none, evening), amended(1, none, hours(13, 15))]
+  expect standing_at(6, back).amended_on() == today - 1
+}
+
 test "an acceptance outlasts a deletion, but not the worker's own request" {
   added = accepted(amended(10, none, hours(9, 17)))
   expect standing_at(9, [added, amended(1, hours(9, 17), none)]).accepted == :at(north)

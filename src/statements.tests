@@ -251,6 +251,18 @@ test "a shift that's created again, wholly outside a week, dates that week's cut
   })
 }
 
+test "another shift is told from a deleted one, though it began three days before the week" {
+  with_chain(chain => {
+    other = publish(chain.max, chain.north, chain.ann, "18 09:00", "19 09:00")
+    delete_at(chain, "10 09:00", publish(chain.max, chain.north, chain.ann, "21 00:01", "22 00:01"))
+    delete_at(chain, "18 08:00", other)
+
+    // This is near enough to either, and closer to the other.
+    _ = publish(chain.max, chain.north, chain.ann, "19 16:02", "20 16:02")
+    expect statement(chain.ann, "22").int_at("differences.0.notice_days") == 12
+  })
+}
+
 test "added hours that are withdrawn earn a cut's premium only if they were accepted" {
   with_chain(chain => {
     set_wage(chain, "01", 1600)

@@ -53,8 +53,10 @@ pub data Timesheet {
 
 pub fn Timesheet.reckon(self) -> Reckoning { pay.reckon(@history, @days, @week.span) }
 
-// A shift that reaches into the week may be created again up to a night away, and be as long.
-const margin = Duration.from_seconds(60 * (2 * span.longest_shift + span.night_minutes))
+// A cut in the week can depend on four shifts in a row: its own, one that's created up to a night
+// from that, another up to a night further which the new one may stand for, and one that overlaps
+// the third and brings it back.
+const margin = Duration.from_seconds(60 * (4 * span.longest_shift + 2 * span.night_minutes))
 
 data Paid is Row { worker_id: Int, total: Pay }
 data Wage is Row { worker_id: Int, from_day: Date, hourly_cents: HourlyCents }
