@@ -316,6 +316,22 @@ test "an overnight stretch is shown in both of its weeks" {
   })
 }
 
+test "a stretch is matched to its promised shift, though a week ends between them" {
+  with_chain(chain => {
+    _ = publish(chain.max, chain.north, chain.ann, "21 16:00", "22 00:00")
+    shift = publish(chain.max, chain.north, chain.bo, "21 16:00", "21 23:00")
+    go_to("20 09:00")
+    _ = chain.max.client.put("/shifts/{shift}", hours_json(chain.north, "22 01:00", "22 08:00"))
+    work([chain.ann], chain.north, "21 16:00", "22 00:02")
+    work([chain.bo], chain.north, "22 01:00", "22 08:00")
+
+    shown = statement([chain.ann, chain.bo][each(0, 1)], each("15", "22"))
+    expect shown.int_at("matches.unpromised.size") == 0
+    expect shown.text_at("matches.shifts.0.promised.starts_at") == "2027-03-21T16:00:00.000Z"
+    expect shown.int_at("matches.shifts.0.worked.size") == 1
+  })
+}
+
 test "a statement says whether each difference was cut, moved or added" {
   with_chain(chain => {
     shift = publish(chain.max, chain.north, chain.ann, "22 09:00", "22 17:00")
