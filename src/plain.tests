@@ -11,6 +11,10 @@ fn Period.overlap(self, other: Period) -> Int {
 
 fn Period.gap(self, other: Period) -> Int { max(max(@start - other.end, other.start - @end), 0) }
 
+fn Period.is_on(self, days: [Int]) -> Bool {
+  days.any(day => @start / 1440 <= day <= max(@start, @end - 1) / 1440)
+}
+
 pub fn place_in(period: Period?, minute: Int) -> Int {
   if period is some(found) and found.start <= minute < found.end { found.branch } else { 0 }
 }
@@ -127,7 +131,8 @@ fn Model.tolerance(self, minute: Int) -> Text {
 // What a statement says of a minute. The places are posted, promised, scheduled and worked.
 pub data Entry { places: [Int; 4], wage: Int, cause: Text, notice: Int? = none, percent: Int = 0 }
 
-pub fn Model.entry(self, minute: Int) -> Entry? {
+// Where the worker was posted and promised, and the managers' changes that are priced against that.
+fn Model.promise(self, minute: Int) -> (Int, Int, List<Event>) {
   day = minute / 1440
   deadline = day - (terms_on(day).tiers.last()?.under_days else 0)
   events = @events.filter(event => event.day <= day)
@@ -144,6 +149,12 @@ pub fn Model.entry(self, minute: Int) -> Entry? {
 
   promised = binding.map(at => place_among(events[at].shifts, minute)) else 0
   since = events[(binding.map(at => at + 1) else 0)..].filter(event => not event.is_request)
+  (posted, promised, since)
+}
+
+pub fn Model.entry(self, minute: Int) -> Entry? {
+  day = minute / 1440
+  (posted, promised, since) = @promise(minute)
   accepted = since.last_where(event => {
     event.accepted_on is some(on) and on <= day and place_in(event.after, minute) != 0
   })
@@ -215,4 +226,46 @@ pub fn Model.pay(self, days: [Int], lines: [Line]) -> (Int, Int, Int) {
 
   premiums = lines.sum(line => (line.end - line.start) * line.entry.percent * line.entry.wage)
   (minutes, (wages + 59) / 60, (premiums + 5999) / 6000)
+}
+
+// Each unbroken run of promised time at one branch, on some days that follow each other.
+pub fn Model.promised_shifts(self, days: [Int]) -> List<Period> {
+  var shifts = List<Period>()
+  for day in days {
+    for minute in day * 1440..(day + 1) * 1440 {
+      branch = @promise(minute).1
+      if edit shifts.last() is some(last) and last.end == minute and last.branch == branch {
+        last.end += 1
+      } else if branch != 0 {
+        shifts.push(Period { branch, start: minute, end: minute + 1 })
+      }
+    }
+  }
+
+  shifts
+}
+
+fn is_worked_for(stretch: Period, shift: Period, shifts: [Period]) -> Bool {
+  if shifts.any(each => each.overlap(stretch) > 0) { return shift.overlap(stretch) > 0 }
+  shift.gap(stretch) < 480 and shifts.min_by(each => each.gap(stretch)) == shift
+}
+
+// Promised shifts with their stretches' ids, and the ids of the stretches that have no shift.
+pub data Matching { shifts: List<(Period, List<Int>)>, unpromised: List<Int> }
+
+// The matching takes no notice of weeks. A statement shows whatever has a part on its days.
+pub fn Model.matching(self, promised: [Period], days: [Int]) -> Matching {
+  stretches = @stretches.sorted_by(each => each.start)
+  own = stretches.filter(each => each.is_on(days))
+  shown = promised.filter(
+    shift => shift.is_on(days) or own.any(each => is_worked_for(each, shift, promised))
+  )
+  Matching {
+    shifts: shown.map(shift => {
+      (shift, stretches.filter(each => is_worked_for(each, shift, promised)).map(each => each.id))
+    }),
+    unpromised: own
+      .filter(each => not promised.any(shift => is_worked_for(each, shift, promised)))
+      .map(each => each.id),
+  }
 }

@@ -6,7 +6,7 @@ import random
 import server/scenarios { Reply, move_clock }
 import server/test_db
 import ./pay { Pay }
-import ./plain { Entry, Event, Line, Model, Period, place_among, place_in }
+import ./plain { Entry, Event, Line, Matching, Model, Period, place_among, place_in }
 import ./scene {
   Chain, admin, ask, close_week, fake_keys, punch_in, statement, unexplained, with_chain_in,
 }
@@ -204,16 +204,35 @@ fn lines_in(differences: Str) -> List<Line> {
   })
 }
 
+data Numbered { id: Int }
+data Promised { branch_id: Int, starts_at: Moment, ends_at: Moment }
+data Match { promised: Promised, worked: List<Numbered> }
+data Matches is Json { shifts: List<Match>, unpromised: List<Numbered> }
+
+fn matching_in(matches: Str) -> Matching {
+  Matches { shifts, unpromised } = json.decode<Matches>(matches)
+  Matching {
+    shifts: shifts.map(found => {
+      Promised { branch_id, starts_at, ends_at } = found.promised
+      shift = Period { branch: branch_id, start: minute_of(starts_at), end: minute_of(ends_at) }
+      (shift, found.worked.map(each => each.id))
+    }),
+    unpromised: unpromised.map(each => each.id),
+  }
+}
+
 fn pay_in(reply: Reply, path: Str) -> (Int, Int, Int) {
   pay = json.decode<Pay>(reply.json_at(path))
   (pay.worked_minutes, pay.wage_cents, pay.premium_cents)
 }
 
 fn Story.compare_statements(self) {
+  promised = @model.promised_shifts([21, 22, 23])
   for (monday, days) in weeks {
     (shown, lines) = (statement(@chain.ann, monday), @model.lines(days))
     expect lines_in(shown.json_at("differences")) == lines
     expect pay_in(shown, "earned") == @model.pay(days, lines)
+    expect matching_in(shown.json_at("matches")) == @model.matching(promised, days)
   }
 }
 
