@@ -28,6 +28,7 @@ None.
 - Breaks are unpaid. Minutes in a break or the grace earn no premium, unless payroll settles them on a manager.
 - A difference that's settled on a manager is priced as an amendment on the day. A settlement lapses for minutes whose clocked place is then corrected.
 - A statement takes the rest of the week to go as it's scheduled, so it shows premiums that are still to come, but only wages for time clocked.
+- A statement shows a promised shift whole, with all of its stretches, if any of them has a part in its week. So a match across Sunday's midnight is in both weeks, though each minute is paid in one.
 - Wages and premiums are each rounded up to the cent, once a week. There's no overtime or tax.
 - Where a policy's tiers overlap, the best one is paid. Once any shift has been posted, a new policy can't begin sooner than the longest notice in it or in the one it replaces.
 - A week can be closed from an hour after it ends. Its clock, settlements, wages and policy are then fixed until payroll reopens it. Closing it again issues payslips for the difference, which may be negative.

@@ -5,12 +5,14 @@ import server/db { Tx }
 import server/http
 import server/verbs { Verbs }
 import ./access { Member }
-import ./calendar
+import ./calendar { Week }
+import ./differences { Day }
 import ./hours { Hours }
 import ./matching
 import ./pay { PaidDifference, Pay }
 import ./policy { Kind }
 import ./promise { Initiator }
+import ./span { Span }
 import ./timeclock { Stretch }
 import ./timesheets { SettlementRow, Timesheet }
 import ./verdict { Cause }
@@ -64,18 +66,32 @@ pub fn view_of(worker_id: Int, paid: PaidDifference) -> DifferenceView {
 data Match { promised: Hours, worked: List<Stretch> }
 data Matches { shifts: List<Match>, unpromised: List<Stretch> }
 
-fn matches_in(sheet: Timesheet) -> Matches {
-  promised = matching.promised_shifts(sheet.history, sheet.days.map(paid => paid.day))
+// A stretch that has just begun has no minutes yet, but belongs to its week too.
+fn reaches(during: Span, week: Week) -> Bool {
+  week.span.has(during.start) or week.span.shared_minutes(during) > 0
+}
+
+// A week's edge can fall inside a shift, or between a shift and its stretch. So this matches the
+// days around the week too, and then keeps whatever has a part in the week.
+fn matches_in(sheet: Timesheet, days_around: [Day]) -> Matches {
+  (week, now) = (sheet.week, sheet.history.now)
+  promised = matching.promised_shifts(sheet.history, days_around)
   var shifts = promised.map(shift => Match { promised: hours.of_slot(shift), worked: [] })
   var unpromised = List<Stretch>()
   for stretch in sheet.stretches {
-    found = matching.shifts_for(stretch.slot(sheet.history.now).span, promised)
+    found = matching.shifts_for(stretch.slot(now).span, promised)
     if found.is_empty() { unpromised.push(stretch) }
     for at, shift in promised {
       if found.has(shift) { shifts[at].worked.push(stretch) }
     }
   }
 
+  shifts.retain(each => {
+    reaches(each.promised.slot().span, week)
+      or each.worked.any(stretch => reaches(stretch.slot(now).span, week))
+  })
+
+  unpromised.retain(stretch => reaches(stretch.slot(now).span, week))
   Matches { shifts, unpromised }
 }
 
@@ -94,7 +110,7 @@ fn show_statement(member: Member, edit tx: Tx, monday: Date, id: Int) -> Stateme
   Statement {
     earned: reckoning.pay,
     paid: sheet.paid,
-    matches: matches_in(sheet),
+    matches: matches_in(sheet, timesheets.days_around(edit tx, sheet)),
     differences: reckoning.differences.map(each => view_of(id, each)),
     settlements: sheet.settlements,
   }

@@ -46,17 +46,22 @@ pub data Timesheet {
   week: Week,
   days: List<PaidDay>,
   history: History,
-  stretches: List<Stretch>,
+  stretches: List<Stretch>,  // Those of the days around the week too.
   settlements: List<SettlementRow>,
   paid: Pay,  // The total of the week's payslips so far.
 }
 
 pub fn Timesheet.reckon(self) -> Reckoning { pay.reckon(@history, @days, @week.span) }
 
-// A cut in the week can depend on four shifts in a row: its own, one that's created up to a night
-// from that, another up to a night further which the new one may stand for, and one that overlaps
-// the third and brings it back.
-const margin = Duration.from_seconds(60 * (4 * span.longest_shift + 2 * span.night_minutes))
+// A statement's matches can depend on this many days on each side of its week: a stretch that
+// reaches out of the week, its shift, another stretch for that, and a shift that's nearer to that
+// one.
+const days_aside = 4
+
+// How far from the week a shift can start, and still bear on those days. A cut in the week needs
+// less, at four shifts and two nights: its own shift, one that's created up to a night from that,
+// another that the new one may stand for, and one that overlaps the third and brings it back.
+const margin = Duration.from_seconds(60 * (days_aside * 24 * 60 + span.longest_shift))
 
 data Paid is Row { worker_id: Int, total: Pay }
 data Wage is Row { worker_id: Int, from_day: Date, hourly_cents: HourlyCents }
@@ -77,9 +82,10 @@ fn change_of(row: ChangeRow, chain: Calendar) -> Change {
   }
 }
 
-fn days_of(edit tx: Tx, week: Week, chain: Calendar) -> List<Day> {
+fn days_from(edit tx: Tx, first: DayNumber, count: Int) -> List<Day> {
+  chain = calendar.chain()
   var days = List<Day>()
-  for number in week.monday.day_number()..week.monday.day_number() + 7 {
+  for number in first..first + count {
     days.push(Day {
       number,
       span: chain.span_of_days(number, 1),
@@ -90,9 +96,12 @@ fn days_of(edit tx: Tx, week: Week, chain: Calendar) -> List<Day> {
   days
 }
 
-// A stretch that has just begun has no minutes yet, but belongs to its week too.
-fn reaches(stretch: Span, week: Week) -> Bool {
-  week.span.has(stretch.start) or week.span.shared_minutes(stretch) > 0
+// The week's days, and those on each side that its history is complete for.
+pub fn days_around(edit tx: Tx, sheet: Timesheet) -> List<Day> {
+  monday = sheet.week.monday.day_number()
+  before = days_from(edit tx, monday - days_aside, days_aside)
+  after = days_from(edit tx, monday + 7, days_aside)
+  before + sheet.days.map(paid => paid.day) + after
 }
 
 // One for each worker in the scope, in its order.
@@ -102,7 +111,7 @@ pub fn load(edit tx: Tx, scope: PayScope, week: Week) -> List<Timesheet> {
   first = calendar.moment_of(week.span.start) - margin
   last = calendar.moment_of(week.span.end) + margin
 
-  days = days_of(edit tx, week, chain)
+  days = days_from(edit tx, week.monday.day_number(), 7)
   wages =
     tx.all<Wage>("select * from {scope.wages()} order by from_day").group_by(row => row.worker_id)
   changed = tx.all<ChangeRow>("""
@@ -142,13 +151,12 @@ pub fn load(edit tx: Tx, scope: PayScope, week: Week) -> List<Timesheet> {
 
     paid_days =
       days.map(day => PaidDay { day, hourly_cents: wage_on(rows_of(wages, worker_id), day.number) })
-    stretches = rows_of(clocked, worker_id).filter(each => reaches(each.slot(now).span, week))
     Timesheet {
       worker_id,
       week,
       days: paid_days,
       history,
-      stretches,
+      stretches: copy rows_of(clocked, worker_id),
       settlements: copy settlements,
       paid: rows_of(paid, worker_id).first()?.total else Pay {},
     }
