@@ -49,6 +49,20 @@ test "six minutes off the schedule hold up both weeks, though each has only thre
   })
 }
 
+test "a week isn't closed while a long grace still hides an absence" {
+  with_chain(chain => {
+    lenient = `{"tiers":[],"grace_minutes":120,"break_minutes":0}`
+    expect scene.admin().put("/policy/2027-03-01", lenient).status() == 204
+    _ = publish(chain.max, chain.north, chain.ann, "21 23:00", "22 07:00")
+
+    // Ann never comes, but she isn't yet two hours late.
+    go_to("22 01:00")
+    expect close_week(chain.pat, "15").status() == 409
+    go_to("22 02:00")
+    expect close_week(chain.pat, "15").text_at("code") == "unexplained"
+  })
+}
+
 test "a closed week stays as it is, and reopening it pays only the difference" {
   with_chain(chain => {
     leave_early(chain)

@@ -71,3 +71,20 @@ test "a stretch may end where a closed week begins, but not reach into it" {
     expect chain.bo.client.get("/workers/{chain.bo.id}/corrections").int_at("items.size") == 0
   })
 }
+
+test "a correction on Monday can't turn a closed Sunday's break into an absence" {
+  with_chain(chain => {
+    _ = publish(chain.max, chain.north, chain.ann, "21 20:00", "22 04:00")
+    work([chain.ann], chain.north, "21 20:00", "21 23:30")
+    work([chain.ann], chain.north, "22 00:05", "22 04:00")
+    expect close_week(chain.pat, "15").status() == 200
+
+    expect send(chain.pat, chain.ann, [2], []).status() == 409
+    shorter = hours_json(chain.north, "22 00:05", "22 03:00")
+    expect send(chain.pat, chain.ann, [2], [shorter]).status() == 204
+
+    _ = chain.pat.client.post("/weeks/2027-03-15/reopen", "")
+    expect send(chain.pat, chain.ann, [3], []).status() == 204
+    expect close_week(chain.pat, "15").text_at("code") == "unexplained"
+  })
+}
