@@ -8,9 +8,12 @@ import server/db { Page, Tx }
 import server/http
 import server/owned
 import server/verbs { Verbs }
-import ./access { Member, Payroll }
+import ./access { Member, PayScope, Payroll }
 import ./calendar { Week }
 import ./pay { Pay }
+import ./policy { most_tolerated_minutes }
+import ./span { Span }
+import ./terms
 import ./timesheets { Timesheet }
 
 pub fn add_routes(edit router: http.Router<Text>) {
@@ -20,16 +23,45 @@ pub fn add_routes(edit router: http.Router<Text>) {
   router.with(timesheets.limits(), group => { group.change("POST /weeks/:monday/close", close) })
 }
 
-// Fails if a closed week has a day from `first` to `last`. The database would refuse the write
-// anyway, but this tells the caller why.
-pub fn check_open(edit tx: Tx, first: Date, last: Date?) {
+fn has_closed_week(edit tx: Tx, first: Date, last: Date?) -> Bool {
   closed = tx.one<Date>("""
     select monday from {access.weeks()}
     where is_closed and monday >= {first.monday()} and monday <= coalesce({last}::date, 'infinity')
     limit 1
     """)
-  if closed is not none {
+  closed is not none
+}
+
+// Fails if a closed week has a day from `first` to `last`. The database would refuse the write
+// anyway, but this tells the caller why.
+pub fn check_open(edit tx: Tx, first: Date, last: Date?) {
+  if has_closed_week(edit tx, first, last) {
     fail error.conflict("That affects a week which is closed.", code: "week_closed")
+  }
+}
+
+// Whether a minute is a break or in the grace depends on the clock around it. So once the clock has
+// been `altered`, this fails if that has left time unexplained in a closed week nearby.
+pub fn check_still_explained(edit tx: Tx, scope: PayScope, altered: [Span]) {
+  chain = calendar.chain()
+  var nearby = List<Week>()
+  for during in altered {
+    for minute in [during.start - most_tolerated_minutes, during.end + most_tolerated_minutes] {
+      nearby.push_unique(chain.week_of(chain.day_of(calendar.moment_of(minute))))
+    }
+  }
+
+  for week in nearby {
+    if not has_closed_week(edit tx, week.monday, week.monday) { continue }
+    for each in timesheets.load(edit tx, scope, week)
+        .flat_map(sheet => sheet.reckon().unexplained()) {
+      if altered.any(during => during.gap_to(each.difference.span) < most_tolerated_minutes) {
+        fail error.conflict(
+          "That leaves time unexplained in a week which is closed.",
+          code: "week_closed",
+        )
+      }
+    }
   }
 }
 
@@ -74,8 +106,15 @@ data Closed is Json { payslips: Int }
 
 fn close(payroll: Payroll, edit tx: Tx, monday: Date) -> Closed {
   week = calendar.chain().week_named(monday)
-  if Clock.now() < calendar.moment_of(week.span.end) + closing_delay {
-    fail error.conflict("A week can be closed an hour after it ends.", code: "not_over")
+
+  // Until Sunday's grace has run out, an absence at its end can still look like lateness.
+  grace = 1m * terms.policy_on(edit tx, monday.day_number() + 6).grace_minutes
+  delay = max(closing_delay, grace)
+  if Clock.now() < calendar.moment_of(week.span.end) + delay {
+    fail error.conflict(
+      "That week can be closed {delay.seconds() / 60} minutes after it ends.",
+      code: "not_over",
+    )
   }
 
   check_open(edit tx, monday, monday)

@@ -16,10 +16,13 @@ import ./hours { Hours }
 import ./settlements { Note }
 import ./span { Span }
 import ./timeclock { Stretch }
+import ./timesheets
 
 pub fn add_routes(edit router: http.Router<Text>) {
   router.query("GET /workers/:id/corrections", list_corrections)
-  router.change("POST /workers/:id/corrections", correct)
+  router.with(timesheets.limits(), group => {
+    group.change("POST /workers/:id/corrections", correct)
+  })
 }
 
 data Edits { removed: List<Stretch>, added: List<Hours> }
@@ -81,13 +84,17 @@ fn correct(payroll: Payroll, edit tx: Tx, id: Int, new: NewCorrection) {
     fail error.bad_request("Send stretches to remove, to add or both.")
   }
 
-  access.check_is_crew(edit tx, id)
+  scope = access.pay_for_payroll(edit tx, payroll, id)
   var removed = List<Stretch>()
   for stretch_id in new.remove {
     removed.push(remove_stretch(edit tx, payroll, id, stretch_id))
   }
 
   for hours in new.add { add_stretch(edit tx, payroll, id, hours) }
+
+  now = calendar.minute_of(Clock.now())
+  altered = removed.map(stretch => stretch.slot(now).span) + new.add.map(hours => hours.slot().span)
+  closing.check_still_explained(edit tx, scope, altered)
 
   tx.execute("""
     insert into {access.corrections_for_payroll(payroll)} (worker_id, made_by, note, edits)

@@ -66,7 +66,7 @@ fn correct_beside(chain: Chain, edit rng: Rng, closed_monday: Str) {
 
 test "a closed week has no unexplained difference, whatever happens beside it" {
   set_time_limit(120s)
-  var rng = random.new(u64(each(0..60)))
+  var rng = random.new(u64(each(0..120)))
   with_chain(chain => {
     terms = json.object()
       .put("tiers", List<Int>())
@@ -78,10 +78,11 @@ test "a closed week has no unexplained difference, whatever happens beside it" {
         .status()
       == 201
 
+    punches = List.filled_by(rng.below(5), _ => pick(edit rng, marks))
     var is_clocked_in = false, is_closed = false
     for mark in marks {
       move_clock(moment_of(mark) - Clock.now())
-      if rng.below(3) == 0 {
+      if punches.has(mark) {
         _ = if is_clocked_in {
           chain.ann.client.post("/clock/out", "")
         } else {

@@ -6,7 +6,9 @@ import ./span { Place }
 pub type Percent = Int where 0 <= it <= 1000
 
 pub type NoticeDays = Int where 1 <= it <= 365
-pub type ToleratedMinutes = Int where 0 <= it <= 240
+
+pub const most_tolerated_minutes = 240
+pub type ToleratedMinutes = Int where 0 <= it <= most_tolerated_minutes
 
 // How a minute differs. `moved` is to another branch. A shift that moves to other hours has some
 // minutes cut, and some added.
