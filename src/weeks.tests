@@ -8,7 +8,8 @@ import server/test_db
 import ./pay { Pay }
 import ./plain { Entry, Event, Line, Matching, Model, Period, place_among, place_in }
 import ./scene {
-  Chain, admin, ask, close_week, fake_keys, punch_in, statement, unexplained, with_chain_in,
+  Chain, Person, admin, ask, close_week, fake_keys, offer, punch_in, statement, unexplained,
+  with_chain_in,
 }
 
 with scenarios
@@ -63,6 +64,11 @@ fn Story.new_hours(edit self, replaced: Period?) -> Period {
 
 // ## The schedule
 
+fn Story.publish(self, worker: Person, new: Period) -> Reply {
+  shift = times(new.start, new.end).put("worker_id", worker.id).finish()
+  @chain.max.client.post("/branches/{new.branch}/shifts", "\{\"shifts\":[{shift}]}")
+}
+
 fn Story.send_change(self, before: Period?, after: Period?, is_request: Bool) -> Reply {
   max = @chain.max.client
   if is_request {
@@ -74,12 +80,33 @@ fn Story.send_change(self, before: Period?, after: Period?, is_request: Bool) ->
   match (before, after) {
     (some(shift), some(new)) => max.put("/shifts/{shift.id}", hours_of(new))
     (some(shift), none) => max.delete("/shifts/{shift.id}")
-    (none, some(new)) => {
-      shift = times(new.start, new.end).put("worker_id", @chain.ann.id).finish()
-      max.post("/branches/{new.branch}/shifts", "\{\"shifts\":[{shift}]}")
-    }
+    (none, some(new)) => @publish(@chain.ann, new)
     (none, none) => panic("it's a change")
   }
+}
+
+// Makes the change as a trade with someone new. Ann offers it, unless `is_hers` is false or she has
+// nothing to give.
+fn Story.send_trade(self, before: Period?, after: Period?, is_hers: Bool) -> Reply {
+  (ann, partner) = (@chain.ann, scene.add_person("cy", "crew"))
+  theirs: Int? = if after is some(new) { @publish(partner, new).int_at("ids.0") } else { none }
+  (offered, approver) = match (before?.id, theirs) {
+    (some(id), _) if is_hers or theirs is none => (offer(ann, id, partner, theirs), partner)
+    (hers, some(id)) => (offer(partner, id, ann, hers), ann)
+    _ => panic("it's a change")
+  }
+
+  var reply = offered
+  if reply.status() == 201 {
+    reply = approver.client.post("/requests/{reply.int_at("id")}/approve", "")
+  }
+
+  // The partner won't come, and mustn't hold up the closing.
+  for row in test_db.rows("select id from shift where worker_id = {partner.id}") {
+    expect @chain.max.client.delete("/shifts/{row[0] else ""}").status() == 204
+  }
+
+  reply
 }
 
 fn Story.change_a_shift(edit self) {
@@ -87,7 +114,13 @@ fn Story.change_a_shift(edit self) {
   var after: Period? = if before is not none and @one_in(3) { none } else { @new_hours(before) }
   if before is none and @one_in(3) { after = @rng.choice(@model.events)?.before else after }
   is_request = @one_in(5)
-  reply = @send_change(before, after, is_request)
+  is_to_come = [before, after].all(shift => (shift?.start else @model.now) >= @model.now)
+  reply = if is_request and is_to_come and @one_in(2) {
+    is_hers = @one_in(2)
+    @send_trade(before, after, is_hers)
+  } else {
+    @send_change(before, after, is_request)
+  }
 
   var shifts = @model.shifts.filter(shift => shift != before)
   if marks.any(mark => mark < @model.now and place_in(before, mark) != place_in(after, mark)) {
