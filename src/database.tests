@@ -136,3 +136,24 @@ test "the database refuses to close a week that isn't over" {
     expect not is_refused("update week set is_closed = true")
   })
 }
+
+// Postgres has its own copy of the zone's rules, which may be older or newer than the server's.
+fn shift_its_midnights(hours: Int) {
+  expect not is_refused("create table zone_error (hours bigint)")
+  expect not is_refused("insert into zone_error values ({hours})")
+  expect not is_refused("""
+    create or replace function chain_midnight(day date) returns timestamptz language sql stable
+      return (select (day + hours * interval '1 hour') at time zone 'UTC' from zone_error)
+    """)
+}
+
+test "Monday's first hour can be settled, though Postgres takes it for Sunday's last" {
+  with_chain(chain => {
+    shift_its_midnights(1)
+    work([chain.ann], chain.north, "08 00:00", "08 01:00")
+    go_to("16 09:00")
+    expect close_week(chain.pat, "01").status() == 200
+    expect rule_on(chain.pat, chain.ann, "08 00:00", "08 01:00", "worker").status() == 204
+    expect close_week(chain.pat, "08").int_at("payslips") == 1
+  })
+}
