@@ -157,3 +157,22 @@ test "Monday's first hour can be settled, though Postgres takes it for Sunday's 
     expect close_week(chain.pat, "08").int_at("payslips") == 1
   })
 }
+
+test "a closed week is just the server's, wherever Postgres puts midnight" {
+  with_chain(chain => {
+    shift_its_midnights(each(-2, -1, 1, 2))
+    go_to("15 01:00")
+    expect close_week(chain.pat, "08").status() == 200
+
+    wage = "/workers/{chain.ann.id}/wage/2027-03-15"
+    expect chain.pat.client.put(wage, `{"hourly_cents":1500}`).status() == 204
+    policy = chain.pat.client.get("/policy/2027-03-15").body
+    expect admin().put("/policy/2027-03-15", policy).status() == 204
+
+    go_to("16 09:00")
+    expect is_refused("update wage set from_day = '2027-03-14' where from_day = '2027-03-15'")
+    expect is_refused("update policy set from_day = '2027-03-14'")
+    minutes = ["07 23:59", "08 00:00", "14 23:59", "15 00:00"].map(when => scene.moment(when))
+    expect minutes.map(minute => is_minute_refused(chain, minute)) == [false, true, true, false]
+  })
+}
