@@ -32,7 +32,7 @@ Build it with `stet build`, which writes tmp/main. It needs Postgres 14 or later
     export ADMIN_TOKEN=$(openssl rand -hex 16) TIME_ZONE=America/New_York
     kit/bin/with-database tmp/main &
 
-That uses a development database. In production, set DATABASE_URL and run the program itself. It listens on HOST and PORT (127.0.0.1:8080), and HOSTS lists the names that it answers to. TIME_ZONE can't change after the first start, and Postgres has to know that zone too, with the same rules.
+That uses a development database. In production, set DATABASE_URL and run the program itself. It listens on HOST and PORT (127.0.0.1:8080), and HOSTS lists the names that it answers to. TIME_ZONE can't change after the first start, and Postgres has to know that zone too. The server goes by its own copy of the zone's rules, so build it again with a newer Stet if those change.
 
 Once it says that it's ready, this posts a shift five days ahead, and shows the premium to come:
 

@@ -128,9 +128,11 @@ fn close(payroll: Payroll, edit tx: Tx, monday: Date) -> Closed {
     }
   }
 
+  (starts_at, ends_at) = (calendar.moment_of(week.span.start), calendar.moment_of(week.span.end))
   tx.execute("""
-    insert into {access.weeks_for_payroll(payroll)} (monday, is_closed) values ({monday}, true)
-    on conflict (monday) do update set is_closed = true
+    insert into {access.weeks_for_payroll(payroll)} (monday, is_closed, starts_at, ends_at)
+    values ({monday}, true, {starts_at}, {ends_at})
+    on conflict (monday) do update set is_closed = true, starts_at = {starts_at}, ends_at = {ends_at}
     """)
   Closed { payslips: tx.insert_all(access.payslips_to_issue(payroll), payslips) }
 }

@@ -331,5 +331,51 @@ pub Migrations is db.Schema {
           old.new_branch_id, old.new_starts_at, old.new_ends_at)
         """,
     ).ignorable(),
+    // The server says when a week starts and ends, since Postgres's copy of the zone's rules may be
+    // older or newer. That only has to come close, and stands in for a closing that gave no times.
+    db.step(
+      "give_weeks_their_times",
+      """
+        alter table week add starts_at timestamptz, add ends_at timestamptz;
+
+        create function times_of(week week) returns tstzrange language sql stable
+          return tstzrange(
+            coalesce(week.starts_at, chain_midnight(week.monday)),
+            coalesce(week.ends_at, chain_midnight(week.monday + 7)));
+
+        create or replace function check_week_is_over() returns trigger language plpgsql as $$
+        begin
+          if not times_of(new) @> tstzrange(
+            chain_midnight(new.monday) + interval '2 hours',
+            chain_midnight(new.monday + 7) - interval '2 hours'
+          ) then
+            raise check_violation using message = 'those are not the times of that week';
+          end if;
+          if upper(times_of(new)) > now() - interval '30 minutes' then
+            raise check_violation using message = 'that week is not over';
+          end if;
+          return null;
+        end $$;
+
+        create or replace function check_open(altered tstzmultirange) returns void
+        language plpgsql as $$
+        begin
+          if not altered && tstzrange(null, now() - interval '30 minutes') then return; end if;
+          if exists (select 1 from week where is_closed and altered && times_of(week)) then
+            raise check_violation using message = 'that alters a closed week';
+          end if;
+        end $$;
+
+        create or replace function check_terms_are_open() returns trigger language plpgsql as $$
+        begin
+          if exists (
+            select 1 from week where is_closed and monday + 7 > least(old.from_day, new.from_day)
+          ) then
+            raise check_violation using message = 'that alters a closed week';
+          end if;
+          return null;
+        end $$
+        """,
+    ).ignorable(),
   ]
 }

@@ -132,6 +132,7 @@ test "the database refuses to close a week that isn't over" {
     expect not is_refused("insert into week values ('2027-03-01', false)")
     expect is_refused("update week set is_closed = true")
     expect is_refused("insert into week values ('2027-03-08', true)")
+    expect is_refused("update week set is_closed = true, ends_at = '2027-03-07 21:59Z'")
     go_to("08 00:30")
     expect not is_refused("update week set is_closed = true")
   })
