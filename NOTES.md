@@ -1,7 +1,14 @@
 # Notes
 
 ## Open questions
-None.
+SPEC.md doesn't settle these. Each says what happens today.
+1. **Should a manager's change count as the worker's if they had asked for just that?** Ann asks to drop tomorrow's shift, and her manager deletes it without approving the request. She gets the full cut premium. It could count as approval instead.
+2. **Should turning up, or asking to extend a shift, count as accepting it?** Only `accept` does. So a worker who is called in late, comes, and is sent home after an hour gets nothing for the rest of the shift.
+3. **Should the grace have a limit for each day?** It applies to each unbroken difference. Someone who clocks five minutes in every six, with no shift, is paid for them all and never reaches payroll's list.
+4. **Should trades and punches be rationed?** They aren't, and changes are never deleted. With 200,000 changes and 5,000 stretches for one worker in a week, closing runs out of time for the whole chain. With 50,000 changes it takes a second. Two workers with a script could do that.
+5. **Which of two deleted shifts has come back?** If two shifts under 8 hours apart are both deleted, and the first is then created again, that also counts as moving the second, whose cut is priced from that day. This follows from paying a deletion and a creation as an edit, and favors the worker.
+6. **May ids be consecutive?** A gap shows that someone else clocked in or got a payslip, though not who or how much. Random ids would hide it.
+7. **Should the database refuse a backdated change or acceptance?** No route takes such a time, but someone with access to the database can write one. Refusing it would also stop an import of old schedules.
 
 ## Rules that must always hold
 1. I'm paid for every minute that I worked, once, whether or not it was on a schedule.

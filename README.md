@@ -99,20 +99,22 @@ A statement has what's `earned` and `paid`, the `matches` of worked stretches to
 - The differences have each minute that differs, once and in order, with that minute's cause, percentage and wage.
 - Where the clock and the schedule disagree, the latest settlement that still fits them decides. Failing that, time that was added late and neither accepted nor worked needs no explanation. Nor does time off between two stretches that are at most a break apart, or a difference that fits in the grace as a whole, even across midnight. Any other is unexplained.
 - Such a minute earns a premium only if it's settled on a manager. If it's also not as promised, it earns the percentage for no notice.
-- Working out a worker's payslip fails if any minute of their week is unexplained, and only then. Otherwise it brings what they've been paid for the week to just what they've earned.
-- Only a minute that a manager initiated earns a premium. One that the worker last changed earns none, unless payroll finds that a manager overruled it.
-- A promised minute that a manager cancels at short notice earns the policy's percentage. Accepting the change makes no difference to that, and shorter notice never earns less.
-- A minute that a manager adds or moves at short notice earns the policy's percentage once it's worked, accepted or not. If the worker wasn't due at that branch when a day began, it earns at least the percentage for that day's notice, whatever was posted and withdrawn earlier. If it's taken off and put back at the same branch on one day, it keeps its notice.
-- An added minute that a manager withdraws earns a cut's percentage if the worker had accepted it, and otherwise nothing.
+- Working out a worker's payslip fails if any minute of their week is unexplained at the time, and only then. Otherwise it brings what they've been paid for the week to just what they've earned.
+- Only a minute that a manager initiated earns a premium. A worker's request leaves the minutes that it alters with none, unless payroll finds that a manager overruled it.
+- When a manager cancels a promised minute at short notice, it earns at least the policy's percentage for that notice. Accepting the change makes no difference to that, and shorter notice never earns less.
+- A minute that a manager adds or moves at short notice earns at least the policy's percentage once it's worked, accepted or not. If the worker wasn't due at that branch when a day began, it earns at least the percentage for that day's notice, whatever was posted and withdrawn earlier. If it's taken off and put back at the same branch on one day, it keeps its notice.
+- An added minute that the worker accepted earns at least a cut's percentage if a manager's next change withdraws it.
 - A minute that's scheduled and worked as promised earns no premium.
 - Deleting a shift and creating it again, with no other change for that worker in between, is paid as follows. On one day, every minute is as one edit would have left it. Days apart, up to the minute's own day, a minute that comes back is as if it had been edited away and back on those days. One that ends up cut or as promised is judged as one edit on the later day, if the deletion is at short notice and the new shift is under 8 hours from the old.
 - An edit to another shift makes no difference to a cut, then or later, if that shift keeps some of its own hours and takes over none of the deleted one's.
-- A stretch is matched to every promised shift that it overlaps, and is left unmatched only if none is under 8 hours away.
+- Given the promised shifts, a stretch is matched to every one that it overlaps, and is left unmatched only if none is under 8 hours away.
 
-**Where the proofs stop.** They begin with a worker's changes, stretches, settlements, wages and policies already read, and end before anything is saved or sent. They cover calls that return, so not a panic or a timeout. That a week's days follow each other without a gap is checked on every call. [src/minutes.stet](src/minutes.stet) says what they take one minute to earn.
+**Where the proofs stop.** They begin with a worker's changes, stretches, settlements, wages and policies already read, and end before anything is saved or sent. They take it that no two stretches overlap, which the database checks. They cover calls that return, so not a panic or a timeout. That a week's days follow each other without a gap is checked on every call. [src/minutes.stet](src/minutes.stet) says what they take one minute to earn.
 
 **Only tested:**
-- Reading a week from the database, time zones, finding the promised shifts, what a statement shows, and that a closing goes through every worker and saves their payslips. Generated stories of a Sunday, Monday and Tuesday go through the routes, and their statements and payslips are compared with a separate model of each minute. They have midnights, a change of policy, rises, requests, acceptances, the grace, breaks, settlements, corrections and reopening. Trades have only examples.
+- That a late change earns no more than it should: which day its notice counts from after several changes, beyond the cases above, and that added hours which were never accepted earn nothing when they're withdrawn.
+- Reading a week from the database, time zones, finding the promised shifts, what a statement shows, and that a closing goes through every worker and saves their payslips. Generated stories of a Sunday, Monday and Tuesday go through the routes, and their statements, matches and payslips are compared with a separate model of each minute. They have midnights, a change of policy, rises, requests, trades, acceptances, the grace, breaks, settlements, corrections and reopening.
+- That a closed week never gains an unexplained difference from what happens beside it.
 - Who may call what, and that a manager keeps to their own branches.
 - That no reply to another worker, a manager, the admin or a stranger depends on a worker's wage or on who a difference was settled on. Ids are consecutive, so a gap does show that someone else clocked in or got a payslip.
 - Races and lost replies. A script closes a week of 5,000 workers on the built program.
@@ -121,4 +123,4 @@ A statement has what's `earned` and `paid`, the `matches` of worked stretches to
 - Nobody has two shifts or two stretches at once.
 - A change counts as a worker's only with their approved request or trade, once, and for just the hours in it. A request is never altered, apart from being answered once.
 - Payslips, the record of changes and the time zone are never rewritten.
-- A closed week's clocked minutes, settlements, wages and policy stay as they are, and a week that isn't over can't be closed. Another program that writes during a closing is held to this only if it's serializable, as the server is. That a change or an acceptance isn't backdated is left to the code.
+- A closed week's clocked minutes, settlements, wages and policy stay as they are, and a week that isn't over can't be closed. The server says when the week starts and ends, and the database checks that to within two hours. Another program that writes during a closing is held to this only if it's serializable, as the server is. That a change or an acceptance isn't backdated is left to the code.

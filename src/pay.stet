@@ -154,6 +154,7 @@ fn differences_in(history: History, days: [PaidDay], week: Span) -> List<PaidDif
 
   var listed = List<PaidDifference>()
   for at, paid in days {
+    // The three parts of `is_listed` hold for the days that are done.
     invariant every each in listed {
       any done in days[..at] { is_from(history, done, each) }
     }
