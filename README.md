@@ -19,7 +19,7 @@ When a manager puts back a minute that has been off the schedule since an earlie
 Deleting a shift and creating it again pays the same as editing it, within these limits:
 - On one day, it always pays as one edit.
 - Days apart, hours that end up as promised still earn nothing, and cuts are paid as one edit on the later day. If the new shift is 8 hours or more from the old, it's another shift, and the cut counts from the deletion.
-- Editing another shift leaves that cut as it is, and so does deleting another and creating it again. The result is taken for the first shift only if it's closer to that than to its own old hours, or takes over some of the deleted ones.
+- Editing another shift leaves that cut as it is, and so does deleting another and creating it again. The exception is a shift that's moved into the deleted hours, or closer to them than to where it was, which counts as the deleted one coming back.
 - Added or moved hours that come back on a later day pay the same as editing them away and back on those two days.
 - A deletion with full notice is final, so hours that come back at short notice count as added.
 
@@ -100,7 +100,7 @@ A statement has what's `earned` and `paid`, the `matches` of worked stretches to
 - Where the clock and the schedule disagree, the latest settlement that still fits them decides. Failing that, time that was added late and neither accepted nor worked needs no explanation. Nor does time off between two stretches that are at most a break apart, or a difference that fits in the grace as a whole, even across midnight. Any other is unexplained.
 - Such a minute earns a premium only if it's settled on a manager. If it's also not as promised, it earns the percentage for no notice.
 - Working out a worker's payslip fails if any minute of their week is unexplained at the time, and only then. Otherwise it brings what they've been paid for the week to just what they've earned.
-- Only a minute that a manager initiated earns a premium. A worker's request leaves the minutes that it alters with none, unless payroll finds that a manager overruled it.
+- Only a minute that a manager initiated earns a premium. The minutes that a worker's request alters earn none, unless payroll finds that a manager overruled it.
 - When a manager cancels a promised minute at short notice, it earns at least the policy's percentage for that notice. Accepting the change makes no difference to that, and shorter notice never earns less.
 - A minute that a manager adds or moves at short notice earns at least the policy's percentage once it's worked, accepted or not. If the worker wasn't due at that branch when a day began, it earns at least the percentage for that day's notice, whatever was posted and withdrawn earlier. If it's taken off and put back at the same branch on one day, it keeps its notice.
 - An added minute that the worker accepted earns at least a cut's percentage if a manager's next change withdraws it.
