@@ -74,6 +74,18 @@ pub fn with_chain(scene: fn(Chain)) { with_chain_in("UTC", scene) }
 
 pub fn with_chain_in(zone: Str, scene: fn(Chain)) { with_server_in(zone, () => scene(add_chain())) }
 
+// Ann and Bo earn $16 an hour here.
+pub fn with_chain_at_16(scene: fn(Chain)) {
+  with_chain(chain => {
+    for worker in [chain.ann, chain.bo] {
+      wage = "/workers/{worker.id}/wage/2027-03-01"
+      expect chain.pat.client.put(wage, `{"hourly_cents":1600}`).status() == 204
+    }
+
+    scene(chain)
+  })
+}
+
 // Times are in March 2027 and in UTC, so "22 09:00" is nine o'clock on Monday the 22nd.
 pub fn stamp(when: Str) -> Text { "2027-03-{when.replace(" ", "T")}:00Z" }
 
@@ -109,6 +121,11 @@ pub fn ask(worker: Person, shift_id: Int?, hours: Str?) -> Reply {
 pub fn offer(worker: Person, shift_id: Int, partner: Person, partner_shift_id: Int?) -> Reply {
   body = json.object().put("shift_id", shift_id).put("partner_id", partner.id)
   worker.client.post("/trades", body.put("partner_shift_id", partner_shift_id).finish())
+}
+
+// `verb` is approve, decline or withdraw.
+pub fn answer(person: Person, request_id: Int, verb: Str) -> Reply {
+  person.client.post("/requests/{request_id}/{verb}", "")
 }
 
 pub fn punch_in(worker: Person, branch_id: Int) -> Reply {
