@@ -2,7 +2,6 @@
 
 ## Open questions
 SPEC.md doesn't settle these. Each says what happens today.
-1. **Should a manager's change count as the worker's if they had asked for just that?** Ann asks to drop tomorrow's shift, and her manager deletes it without approving the request. She gets the full cut premium. It could count as approval instead.
 2. **Should turning up, or asking to extend a shift, count as accepting it?** Only `accept` does. So a worker who is called in late, comes, and is sent home after an hour gets nothing for the rest of the shift.
 3. **Should the grace have a limit for each day?** It applies to each unbroken difference. Someone who clocks five minutes in every six, with no shift, is paid for them all and never reaches payroll's list.
 4. **Should trades and punches be rationed?** They aren't, and changes are never deleted. With 200,000 changes and 5,000 stretches for one worker in a week, closing runs out of time for the whole chain. With 50,000 changes it takes a second. Two workers with a script could do that.
@@ -18,6 +17,7 @@ SPEC.md doesn't settle these. Each says what happens today.
 5. Deleting my shift and creating it again pays the same as editing it, within the limits that README.md gives.
 6. A week isn't closed while a difference in it is unexplained, and a payslip never changes.
 7. Only payroll and I see my pay, and a manager changes only their own branches' shifts.
+8. A manager can't change my shift over a request of mine that a manager could still approve.
 
 ## Other rules
 - Notice is the number of calendar days, in the chain's one time zone, from the change to the day that the minute falls on. So the two halves of an overnight shift can be in different tiers, and each is listed as its own difference.
@@ -26,6 +26,7 @@ SPEC.md doesn't settle these. Each says what happens today.
 - A minute's notice starts again whenever it's sent to another branch, or a manager restores what the worker asked to drop, even within one day.
 - Added or moved minutes earn their premium only if they're worked. Added minutes that are withdrawn earn a cut's premium only if the worker had accepted them, by the end of their day. An acceptance still counts after the minutes are withdrawn and put back.
 - A request or a trade gives up the premium only on the minutes that it alters. It can't be approved once its shift has changed or the time has passed.
+- A pending request holds up only a manager's own changes, so another request or a trade can still be approved over it. It does so even while another shift is in its way. A change that's invalid, in the past or overlapping is refused for that first.
 - A trade needs no manager's approval, though a manager of either branch may decline one that's pending.
 - Moving a shift between branches takes a manager of both. Otherwise one deletes it and the other creates it, which pays the same.
 - Time that has passed can't be rescheduled. So a shift that has begun can be shortened or extended, but not deleted.

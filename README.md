@@ -23,6 +23,8 @@ Deleting a shift and creating it again pays the same as editing it, within these
 - Added or moved hours that come back on a later day pay the same as editing them away and back on those two days.
 - A deletion with full notice is final, so hours that come back at short notice count as added.
 
+A manager has to answer a request first. While it's pending, they can't edit or delete its shift, or schedule the worker for a minute that it asks for, at that branch. They get 409 with the code `request_pending`, and the message names the request's id. A trade holds nothing up, and nor does a request whose shift has changed or whose time has passed.
+
 [NOTES.md](NOTES.md) has the finer rules.
 
 ## Running it
@@ -114,6 +116,7 @@ A statement has what's `earned` and `paid`, the `matches` of worked stretches to
 **Only tested:**
 - That a late change earns no more than it should: which day its notice counts from after several changes, beyond the cases above, and that added hours which were never accepted earn nothing when they're withdrawn.
 - Reading a week from the database, time zones, finding the promised shifts, what a statement shows, and that a closing goes through every worker and saves their payslips. Generated stories of a Sunday, Monday and Tuesday go through the routes, and their statements, matches and payslips are compared with a separate model of each minute. They have midnights, a change of policy, rises, requests, trades, acceptances, the grace, breaks, settlements, corrections and reopening.
+- That a manager's change is refused just when it's about a request that could still be approved, on generated stories.
 - That a closed week never gains an unexplained difference from what happens beside it.
 - Who may call what, and that a manager keeps to their own branches.
 - That no reply to another worker, a manager, the admin or a stranger depends on a worker's wage or on who a difference was settled on. Ids are consecutive, so a gap does show that someone else clocked in or got a payslip.

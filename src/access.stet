@@ -197,6 +197,13 @@ pub fn own_requests(worker: Crew) -> sql.Writable<Requests, sql.Everyone> {
   Requests.rows().restrict_to("worker_id = {worker.id}")
 }
 
+// What a worker has asked of the managers, and has had no answer to. That leaves out trades.
+pub fn unanswered_requests(worker_id: Int) -> sql.Rows<Requests> {
+  Requests.rows()
+    .where("worker_id = {worker_id} and status = 'pending' and partner_id is null")
+    .read_only()
+}
+
 // The requests that the member made, or may answer.
 pub fn requests_of(member: Member) -> sql.Writable<Requests, sql.Everyone> {
   match member.role {

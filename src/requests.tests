@@ -46,7 +46,8 @@ test "a request can't be approved once its shift has changed, or begun" {
   with_chain(chain => {
     shift = publish(chain.max, chain.north, chain.ann, "05 09:00", "05 17:00")
     first = ask(chain.ann, shift, none).int_at("id")
-    _ = chain.max.client.put("/shifts/{shift}", hours_json(chain.north, "05 09:00", "05 20:00"))
+    longer = ask(chain.ann, shift, hours_json(chain.north, "05 09:00", "05 20:00")).int_at("id")
+    expect chain.max.client.post("/requests/{longer}/approve", "").status() == 204
     expect chain.max.client.post("/requests/{first}/approve", "").text_at("code") == "out_of_date"
     expect chain.ann.client.post("/requests/{first}/decline", "").status() == 403
     expect chain.max.client.post("/requests/{first}/withdraw", "").status() == 403

@@ -21,16 +21,19 @@ pub fn Shift.hours(self) -> Hours {
 
 pub fn find(edit tx: Tx, id: Int) -> Shift? { tx.find<Shift>(access.posted_shifts(), id) }
 
+fn alters_the_past(move: Move) -> Bool {
+  span.differ_before(
+    calendar.minute_of(Clock.now()),
+    move.before.map(hours => hours.slot()),
+    move.after.map(hours => hours.slot()),
+  )
+}
+
 // Fails if the worker's schedule can't make this move now. `shift` is what it starts from.
 pub fn check_move(edit tx: Tx, worker_id: Int, shift: Shift?, after: Hours?) {
   if after is some(hours) { hours.check_times() }
 
-  now = calendar.minute_of(Clock.now())
-  if span.differ_before(
-    now,
-    shift.map(each => each.hours().slot()),
-    after.map(each => each.slot()),
-  ) {
+  if alters_the_past(Move { before: shift.map(each => each.hours()), after }) {
     fail error.conflict("Time that has passed can't be rescheduled.", code: "in_the_past")
   }
 
@@ -46,6 +49,27 @@ pub fn check_move(edit tx: Tx, worker_id: Int, shift: Shift?, after: Hours?) {
   }
 }
 
+data Asked is Row { id: Int, columns: MoveRow }
+
+// Fails if the worker has asked about `shift`, or for some of `after`, and that can still be
+// approved. Otherwise a manager could do as they were asked, and it would earn a premium.
+fn check_answered(edit tx: Tx, worker_id: Int, shift: Shift?, after: Hours?) {
+  asked = tx.all<Asked>("""
+    select * from {access.unanswered_requests(worker_id)} request
+    where (shift_id = {shift?.id}
+        or (new_branch_id = {after?.branch_id}
+          and new_ends_at > {after?.starts_at} and new_starts_at < {after?.ends_at}))
+      and (shift_id is null or exists (
+        select 1 from {access.posted_shifts()} shift
+        where shift.id = request.shift_id
+          and (shift.branch_id, shift.starts_at, shift.ends_at)
+            = (request.old_branch_id, request.old_starts_at, request.old_ends_at)))
+    order by id
+    """)
+  request = asked.first_where(each => not alters_the_past(each.columns.move())) else return
+  fail error.conflict("Request {request.id} has to be answered first.", code: "request_pending")
+}
+
 data Origin is Row { initiator: Initiator, made_by: Int, request_id: Int? = none }
 
 data NewChange is Row {
@@ -59,6 +83,7 @@ data NewChange is Row {
 // Returns the shift's id.
 fn apply(edit tx: Tx, origin: Origin, worker_id: Int, shift: Shift?, after: Hours?) -> Int {
   check_move(edit tx, worker_id, shift, after)
+  if origin.initiator == :manager { check_answered(edit tx, worker_id, shift, after) }
 
   shifts = access.shifts_to_change()
   shift_id = match (shift, after) {
