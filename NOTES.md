@@ -40,6 +40,6 @@ SPEC.md doesn't settle these. Each says what happens today.
 - Wages and premiums are each rounded up to the cent, once a week. There's no overtime or tax.
 - Where a policy's tiers overlap, the best one is paid. Once any shift has been posted, a new policy can't begin sooner than the longest notice in it or in the one it replaces.
 - A week can be closed from an hour after it ends, or once Sunday's grace has run out if that's longer. Its clock, settlements, wages and policy are then fixed until payroll reopens it. Closing it again issues payslips for the difference, which may be negative.
-- A correction beside a closed week is refused if it leaves time there unexplained, as when it takes away the end of a break. Payroll has to reopen that week first.
+- A correction beside a closed week is refused if it makes time there unexplained that wasn't already, as when it takes away the end of a break. Payroll has to reopen that week first.
 - A statement works out what's earned by today's rules, even in a closed week. If that's not what was paid, nothing more is paid until payroll reopens the week.
 - The admin sets a starting wage but can't read anyone's pay. They hand out every token, though, so they have to be trusted.

@@ -40,27 +40,39 @@ pub fn check_open(edit tx: Tx, first: Date, last: Date?) {
   }
 }
 
-// Whether a minute is a break or in the grace depends on the clock around it. So once the clock has
-// been `altered`, this fails if that has left time unexplained in a closed week nearby.
-pub fn check_still_explained(edit tx: Tx, scope: PayScope, altered: [Span]) {
+// Whether a minute is a break or in the grace depends on the clock up to this far from it.
+const clock_reach = most_tolerated_minutes
+
+fn closed_weeks_near(edit tx: Tx, altered: [Span]) -> List<Week> {
   chain = calendar.chain()
   var nearby = List<Week>()
   for during in altered {
-    for minute in [during.start - most_tolerated_minutes, during.end + most_tolerated_minutes] {
+    for minute in [during.start - clock_reach, during.end + clock_reach] {
       nearby.push_unique(chain.week_of(chain.day_of(calendar.moment_of(minute))))
     }
   }
 
-  for week in nearby {
-    if not has_closed_week(edit tx, week.monday, week.monday) { continue }
-    for each in timesheets.load(edit tx, scope, week)
-        .flat_map(sheet => sheet.reckon().unexplained()) {
-      if altered.any(during => during.gap_to(each.difference.span) < most_tolerated_minutes) {
-        fail error.conflict(
-          "That leaves time unexplained in a week which is closed.",
-          code: "week_closed",
-        )
-      }
+  nearby.filter(week => has_closed_week(edit tx, week.monday, week.monday))
+}
+
+fn unexplained_in(edit tx: Tx, scope: PayScope, weeks: [Week]) -> List<Span> {
+  weeks.flat_map(week => timesheets.load(edit tx, scope, week))
+    .flat_map(sheet => sheet.reckon().unexplained())
+    .map(each => each.difference.span)
+}
+
+// Calls `alter`, which changes the clock during `altered`, and fails if that makes time unexplained
+// in a closed week. One that was closed under older rules may have some already.
+pub fn keep_explained<E>(edit tx: Tx, scope: PayScope, altered: [Span], alter: fn(edit Tx) fails E) {
+  weeks = closed_weeks_near(edit tx, altered)
+  known = unexplained_in(edit tx, scope, weeks)
+  alter(edit tx)
+  for during in unexplained_in(edit tx, scope, weeks) {
+    if known.sum(each => each.shared_minutes(during)) < during.minutes() {
+      fail error.conflict(
+        "That leaves time unexplained in a week which is closed.",
+        code: "week_closed",
+      )
     }
   }
 }

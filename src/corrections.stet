@@ -85,16 +85,19 @@ fn correct(payroll: Payroll, edit tx: Tx, id: Int, new: NewCorrection) {
   }
 
   scope = access.pay_for_payroll(edit tx, payroll, id)
-  var removed = List<Stretch>()
-  for stretch_id in new.remove {
-    removed.push(remove_stretch(edit tx, payroll, id, stretch_id))
-  }
-
-  for hours in new.add { add_stretch(edit tx, payroll, id, hours) }
-
   now = calendar.minute_of(Clock.now())
-  altered = removed.map(stretch => stretch.slot(now).span) + new.add.map(hours => hours.slot().span)
-  closing.check_still_explained(edit tx, scope, altered)
+  named = tx.all<Stretch>("select * from {scope.stretches()} where id = any({new.remove})")
+  altered = named.map(stretch => stretch.slot(now).span)
+    + new.add.map(hours => calendar.checked_span(hours.starts_at, hours.ends_at))
+
+  var removed = List<Stretch>()
+  closing.keep_explained(edit tx, scope, altered, same => {
+    for stretch_id in new.remove {
+      removed.push(remove_stretch(edit same, payroll, id, stretch_id))
+    }
+
+    for hours in new.add { add_stretch(edit same, payroll, id, hours) }
+  })
 
   tx.execute("""
     insert into {access.corrections_for_payroll(payroll)} (worker_id, made_by, note, edits)

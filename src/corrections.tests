@@ -88,3 +88,17 @@ test "a correction on Monday can't turn a closed Sunday's break into an absence"
     expect close_week(chain.pat, "15").text_at("code") == "unexplained"
   })
 }
+
+test "what's unexplained in a closed week already holds up only a correction that adds to it" {
+  with_chain(chain => {
+    _ = publish(chain.max, chain.north, chain.ann, "21 20:00", "22 04:00")
+    work([chain.ann], chain.north, "21 23:00", "21 23:30")
+    work([chain.ann], chain.north, "22 00:05", "22 04:00")
+
+    // No route would close it now, but it could have been closed under older rules.
+    expect not scene.is_refused("insert into week values ('2027-03-15', true)")
+    expect send(chain.pat, chain.ann, [2], []).text_at("code") == "week_closed"
+    shorter = hours_json(chain.north, "22 00:05", "22 03:00")
+    expect send(chain.pat, chain.ann, [2], [shorter]).status() == 204
+  })
+}
