@@ -29,10 +29,12 @@ pub data Event {
   before: Period?,
   after: Period?,
   is_request: Bool,
-  day: Int,
+  minute: Int,
   accepted_on: Int? = none,
   shifts: List<Period>,
 }
+
+fn Event.day(self) -> Int { @minute / 1440 }
 
 pub data Rate { under_days: Int, added: Int, cut: Int, moved: Int }
 pub data Terms is Json { tiers: List<Rate>, grace_minutes: Int, break_minutes: Int }
@@ -85,10 +87,10 @@ pub fn Model.places(self, minute: Int) -> (Int, Int) {
 fn placed_on(events: [Event], minute: Int, branch: Int) -> Int {
   var since: Int? = none, was = 0, last_day = 0
   for event in events {
-    if was == 0 and last_day < event.day { since = none }
+    if was == 0 and last_day < event.day() { since = none }
     was = place_among(event.shifts, minute)
-    last_day = event.day
-    if was == branch { since = since else event.day } else if was != 0 { since = none }
+    last_day = event.day()
+    if was == branch { since = since else event.day() } else if was != 0 { since = none }
   }
 
   since else panic("it's there")
@@ -106,11 +108,11 @@ fn cut_on(events: [Event], minute: Int) -> Int {
       new.gap(other) <= new.gap(gone) and new.overlap(gone) <= other.overlap(gone)
     })
 
-    if new.gap(gone) < 480 and not is_another { return event.day }
+    if new.gap(gone) < 480 and not is_another { return event.day() }
     if away.find_where(other => new.overlap(other) > 0) is some(back) { away.remove(back) }
   }
 
-  events[at].day
+  events[at].day()
 }
 
 fn Model.tolerance(self, minute: Int) -> Text {
@@ -135,15 +137,15 @@ pub data Entry { places: [Int; 4], wage: Int, cause: Text, notice: Int? = none, 
 fn Model.promise(self, minute: Int) -> (Int, Int, List<Event>) {
   day = minute / 1440
   deadline = day - (terms_on(day).tiers.last()?.under_days else 0)
-  events = @events.filter(event => event.day <= day)
+  events = @events.filter(event => event.day() <= day)
   posted = events
-      .last_where(event => event.day <= deadline)
+      .last_where(event => event.day() <= deadline)
       .map(event => place_among(event.shifts, minute))
     else 0
 
   // Only what managers have done since the deadline, or since the worker's last request, counts.
   binding = events.find_last_where(event => {
-    event.day <= deadline
+    event.day() <= deadline
       or (event.is_request and place_in(event.before, minute) != place_in(event.after, minute))
   })
 
@@ -152,7 +154,50 @@ fn Model.promise(self, minute: Int) -> (Int, Int, List<Event>) {
   (posted, promised, since)
 }
 
-pub fn Model.entry(self, minute: Int) -> Entry? {
+fn Model.clocked_at(self, minute: Int) -> Int {
+  if minute < @now { place_among(@stretches, minute) } else { 0 }
+}
+
+// Whether this minute, which is clocked, is outside the promised hours and not just running over.
+fn Model.is_turning_up(self, minute: Int) -> Bool {
+  if @promise(minute).1 != 0 { return false }
+  (branch, grace) = (@clocked_at(minute), terms_on(minute / 1440).grace_minutes)
+  var start = minute, end = minute + 1
+  while @clocked_at(start - 1) == branch and @promise(start - 1).1 == 0 {
+    start -= 1
+    if end - start > grace { return true }
+  }
+
+  while @clocked_at(end) == branch and @promise(end).1 == 0 {
+    end += 1
+    if end - start > grace { return true }
+  }
+
+  @clocked_at(start - 1) != branch and @clocked_at(end) != branch
+}
+
+// The same, if the worker had called `accept` in each minute that they turned up for a shift.
+fn Model.with_turning_up(self) -> Model {
+  var events = copy @events
+  for stretch in @stretches {
+    for minute in stretch.start..min(stretch.end, @now) {
+      if not @is_turning_up(minute) { continue }
+      for at, event in @events {
+        if event.minute > minute or (@events.get(at + 1)?.minute else minute) < minute { continue }
+        shift = event.shifts.first_where(each => place_in(each, minute) == stretch.branch)
+          else continue
+        latest = @events[..at + 1].find_last_where(each => {
+          not each.is_request and each.after?.id == shift.id
+        }) else continue
+        events[latest].accepted_on = min(events[latest].accepted_on else minute / 1440, minute / 1440)
+      }
+    }
+  }
+
+  Model { ..self, events }
+}
+
+fn Model.entry(self, minute: Int) -> Entry? {
   day = minute / 1440
   (posted, promised, since) = @promise(minute)
   accepted = since.last_where(event => {
@@ -194,10 +239,11 @@ pub data Line { start: Int, end: Int, entry: Entry }
 
 // The differences on some days. A day's like minutes are listed together.
 pub fn Model.lines(self, days: [Int]) -> List<Line> {
+  accepting = @with_turning_up()
   var lines = List<Line>()
   for day in days {
     for minute in day * 1440..(day + 1) * 1440 {
-      entry = @entry(minute) else continue
+      entry = accepting.entry(minute) else continue
       if edit lines.last() is some(last)
           and last.end == minute
           and minute % 1440 != 0

@@ -141,7 +141,7 @@ fn Story.change_a_shift(edit self) {
   }
 
   id = saved.int_at("items.0.id")
-  @model.events.push(Event { id, before, after, is_request, day: @model.now / 1440, shifts })
+  @model.events.push(Event { id, before, after, is_request, minute: @model.now, shifts })
   @model.shifts = shifts
 }
 
