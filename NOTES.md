@@ -2,7 +2,6 @@
 
 ## Open questions
 SPEC.md doesn't settle these. Each says what happens today.
-2. **Should turning up, or asking to extend a shift, count as accepting it?** Only `accept` does. So a worker who is called in late, comes, and is sent home after an hour gets nothing for the rest of the shift.
 3. **Should the grace have a limit for each day?** It applies to each unbroken difference. Someone who clocks five minutes in every six, with no shift, is paid for them all and never reaches payroll's list.
 4. **Should trades and punches be rationed?** They aren't, and changes are never deleted. With 200,000 changes and 5,000 stretches for one worker in a week, closing runs out of time for the whole chain. With 50,000 changes it takes a second. Two workers with a script could do that.
 5. **Which of two deleted shifts has come back?** If two shifts under 8 hours apart are both deleted, and the first is then created again, that also counts as moving the second, whose cut is priced from that day. This follows from paying a deletion and a creation as an edit, and favors the worker.
@@ -18,6 +17,7 @@ SPEC.md doesn't settle these. Each says what happens today.
 6. A week isn't closed while a difference in it is unexplained, and a payslip never changes.
 7. Only payroll and I see my pay, and a manager changes only their own branches' shifts.
 8. A manager can't change my shift over a request of mine that a manager could still approve.
+9. Turning up for added hours protects me just as accepting them does.
 
 ## Other rules
 - Notice is the number of calendar days, in the chain's one time zone, from the change to the day that the minute falls on. So the two halves of an overnight shift can be in different tiers, and each is listed as its own difference.
@@ -25,6 +25,8 @@ SPEC.md doesn't settle these. Each says what happens today.
 - A minute that's changed several times earns one premium, for how it ends up. If it ends up as promised, it earns none.
 - A minute's notice starts again whenever it's sent to another branch, or a manager restores what the worker asked to drop, even within one day.
 - Added or moved minutes earn their premium only if they're worked. Added minutes that are withdrawn earn a cut's premium only if the worker had accepted them, by the end of their day. An acceptance still counts after the minutes are withdrawn and put back.
+- Turning up counts from its own day, as a call of `accept` would. So turning up after midnight leaves the shift's earlier day unaccepted. If the shift is changed during a minute that's clocked, both its old and its new hours stood at that minute.
+- Hours that were moved to another branch, or that the worker asked for, are promised hours, so working them accepts nothing. Running over means being on the clock, without a gap and at one branch, from promised time into time that isn't, or the other way. If that's more than the grace in all, each added minute of it counts as turning up.
 - A request or a trade gives up the premium only on the minutes that it alters. It can't be approved once its shift has changed or the time has passed.
 - A pending request holds up only a manager's own changes, so another request or a trade can still be approved over it. It does so even while another shift is in its way. A change that's invalid, in the past or overlapping is refused for that first.
 - A trade needs no manager's approval, though a manager of either branch may decline one that's pending.
@@ -40,6 +42,6 @@ SPEC.md doesn't settle these. Each says what happens today.
 - Wages and premiums are each rounded up to the cent, once a week. There's no overtime or tax.
 - Where a policy's tiers overlap, the best one is paid. Once any shift has been posted, a new policy can't begin sooner than the longest notice in it or in the one it replaces.
 - A week can be closed from an hour after it ends, or once Sunday's grace has run out if that's longer. Its clock, settlements, wages and policy are then fixed until payroll reopens it. Closing it again issues payslips for the difference, which may be negative.
-- A correction beside a closed week is refused if it makes time there unexplained that wasn't already, as when it takes away the end of a break. Payroll has to reopen that week first.
+- A correction beside a closed week is refused if it makes time there unexplained that wasn't already, as when it takes away the end of a break, or has the worker turn up for a shift whose other hours they missed. Payroll has to reopen that week first.
 - A statement works out what's earned by today's rules, even in a closed week. If that's not what was paid, nothing more is paid until payroll reopens the week.
 - The admin sets a starting wage but can't read anyone's pay. They hand out every token, though, so they have to be trusted.

@@ -14,6 +14,8 @@ Every clocked minute earns the worker's wage. A minute that a manager changed at
 
 A shift that's moved to other hours has some minutes cut and some added. Clocking up to 5 minutes off the schedule, or out for a break of up to 35, needs no explanation. Accepting a change never gives up its premium.
 
+Clocking any of a shift's added hours, at its branch, counts as accepting the shift as it stood at that minute. That goes by the clock as payroll has corrected it. Working only promised hours accepts nothing. Nor does running over them, at either end, by no more than the grace, or asking to extend a shift. A change's `accepted_at` shows only a call of `accept`.
+
 When a manager puts back a minute that has been off the schedule since an earlier day, whether by an edit or a deletion, the notice for its added or moved premium counts from the day that it's put back. A minute that's taken off and put back on one calendar day keeps the notice that it had.
 
 Deleting a shift and creating it again pays the same as editing it, within these limits:
@@ -88,7 +90,7 @@ A statement has what's `earned` and `paid`, the `matches` of worked stretches to
 |-|-|-|
 | `amendment` | manager | A change at short notice |
 | `request` | worker | An approved request or a trade |
-| `not_accepted` | worker | Hours added at short notice, and neither accepted nor worked |
+| `not_accepted` | worker | Hours added at short notice and not worked, which the worker neither accepted nor turned up for |
 | `settled_on_manager`, `settled_on_worker` | as payroll found | The clock and the schedule disagreed |
 | `grace`, `meal_break` | | They disagree, within the policy's tolerance |
 | `unexplained` | | They disagree, and the week can't be closed |
@@ -115,7 +117,7 @@ A statement has what's `earned` and `paid`, the `matches` of worked stretches to
 
 **Only tested:**
 - That a late change earns no more than it should: which day its notice counts from after several changes, beyond the cases above, and that added hours which were never accepted earn nothing when they're withdrawn.
-- Reading a week from the database, time zones, finding the promised shifts, what a statement shows, and that a closing goes through every worker and saves their payslips. Generated stories of a Sunday, Monday and Tuesday go through the routes, and their statements, matches and payslips are compared with a separate model of each minute. They have midnights, a change of policy, rises, requests, trades, acceptances, the grace, breaks, settlements, corrections and reopening.
+- Reading a week from the database, time zones, finding the promised shifts, what a statement shows, and that a closing goes through every worker and saves their payslips. Generated stories of a Sunday, Monday and Tuesday go through the routes, and their statements, matches and payslips are compared with a separate model of each minute. They have midnights, a change of policy, rises, requests, trades, acceptances, turning up, the grace, breaks, settlements, corrections and reopening.
 - That a manager's change is refused just when it's about a request that could still be approved, on generated stories.
 - That a closed week never gains an unexplained difference from what happens beside it.
 - Who may call what, and that a manager keeps to their own branches.

@@ -40,8 +40,10 @@ pub fn check_open(edit tx: Tx, first: Date, last: Date?) {
   }
 }
 
-// Whether a minute is a break or in the grace depends on the clock up to this far from it.
-const clock_reach = most_tolerated_minutes
+// A minute's cause depends on the clock up to this far from it. A break or the grace looks at the
+// time beside it, and turning up at the far end of its shift, or beyond the grace there, accepts
+// it.
+const clock_reach = span.longest_shift + most_tolerated_minutes
 
 fn closed_weeks_near(edit tx: Tx, altered: [Span]) -> List<Week> {
   chain = calendar.chain()
@@ -56,14 +58,20 @@ fn closed_weeks_near(edit tx: Tx, altered: [Span]) -> List<Week> {
 }
 
 fn unexplained_in(edit tx: Tx, scope: PayScope, weeks: [Week]) -> List<Span> {
-  weeks.flat_map(week => timesheets.load(edit tx, scope, week))
+  weeks
+    .flat_map(week => timesheets.load(edit tx, scope, week))
     .flat_map(sheet => sheet.reckon().unexplained())
     .map(each => each.difference.span)
 }
 
 // Calls `alter`, which changes the clock during `altered`, and fails if that makes time unexplained
 // in a closed week. One that was closed under older rules may have some already.
-pub fn keep_explained<E>(edit tx: Tx, scope: PayScope, altered: [Span], alter: fn(edit Tx) fails E) {
+pub fn keep_explained<E>(
+  edit tx: Tx,
+  scope: PayScope,
+  altered: [Span],
+  alter: fn(edit Tx) fails E,
+) {
   weeks = closed_weeks_near(edit tx, altered)
   known = unexplained_in(edit tx, scope, weeks)
   alter(edit tx)

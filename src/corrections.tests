@@ -102,3 +102,18 @@ test "what's unexplained in a closed week already holds up only a correction tha
     expect send(chain.pat, chain.ann, [2], [shorter]).status() == 204
   })
 }
+
+test "a correction can't accept added hours that were missed in a closed week" {
+  with_chain(chain => {
+    go_to("20 09:00")
+    _ = publish(chain.max, chain.north, chain.ann, "21 00:30", "22 00:30")
+    go_to("29 09:00")
+    expect close_week(chain.pat, "22").status() == 200
+
+    turned_up = hours_json(chain.north, "21 00:30", "21 00:31")
+    expect send(chain.pat, chain.ann, [], [turned_up]).text_at("code") == "week_closed"
+    _ = chain.pat.client.post("/weeks/2027-03-22/reopen", "")
+    expect send(chain.pat, chain.ann, [], [turned_up]).status() == 204
+    expect close_week(chain.pat, "22").text_at("code") == "unexplained"
+  })
+}

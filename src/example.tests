@@ -16,7 +16,8 @@ pub fn hours(start: Int, end: Int, branch_id: Int = north) -> Slot {
 }
 
 pub fn amended(notice_days: Int, before: Slot?, after: Slot?) -> Change {
-  Change { before, after, by: :manager, made_on: today - notice_days }
+  made_on = today - notice_days
+  Change { before, after, by: :manager, made_in: made_on * 1440, made_on }
 }
 
 pub fn requested(notice_days: Int, before: Slot?, after: Slot?) -> Change {

@@ -1,6 +1,6 @@
 // Matches worked stretches to the shifts that were promised. It goes by time alone, so it follows a
-// shift that was split, moved to another branch, or deleted and created again. It explains a week,
-// and no pay depends on it.
+// shift that was split, moved to another branch, or deleted and created again. A match explains a
+// week, and no pay depends on one.
 import ./differences { Day, History }
 import ./span { Slot, Span }
 

@@ -53,6 +53,7 @@ fn play(steps: [Step]) -> (List<Event>, List<Slot>) {
       before,
       after,
       by: if step.is_request { :worker } else { :manager },
+      made_in: day * 1440,
       made_on: day,
       accepted_on: if step.is_accepted and not step.is_request { day } else { none },
     }
@@ -186,7 +187,7 @@ test "saving every shift as it is, after each change, changes nothing" (steps: L
   for Event { change, shifts: current, .. } in events {
     saved.push(change)
     for shift in current {
-      saved.push(Change { before: shift, after: shift, by: :manager, made_on: change.made_on })
+      saved.push(Change { ..change, before: shift, after: shift, by: :manager, accepted_on: none })
     }
   }
 

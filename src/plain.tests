@@ -184,12 +184,14 @@ fn Model.with_turning_up(self) -> Model {
       if not @is_turning_up(minute) { continue }
       for at, event in @events {
         if event.minute > minute or (@events.get(at + 1)?.minute else minute) < minute { continue }
-        shift = event.shifts.first_where(each => place_in(each, minute) == stretch.branch)
-          else continue
+        shift =
+          event.shifts.first_where(each => place_in(each, minute) == stretch.branch) else continue
         latest = @events[..at + 1].find_last_where(each => {
           not each.is_request and each.after?.id == shift.id
         }) else continue
-        events[latest].accepted_on = min(events[latest].accepted_on else minute / 1440, minute / 1440)
+
+        events[latest].accepted_on =
+          min(events[latest].accepted_on else minute / 1440, minute / 1440)
       }
     }
   }

@@ -4,7 +4,7 @@
 import json { Json }
 import sql { Row }
 import time { DayNumber }
-import ./span { Place, Slot, Span }
+import ./span { Minute, Place, Slot, Span }
 
 pub type Initiator = manager | worker
 pub Initiator is Json
@@ -15,7 +15,8 @@ pub data Change {
   before: Slot?,
   after: Slot?,
   by: Initiator,
-  made_on: DayNumber,
+  made_in: Minute,
+  made_on: DayNumber,  // The day of that minute.
   accepted_on: DayNumber? = none,
 }
 

@@ -13,6 +13,7 @@ import ./promise { Change, Initiator }
 import ./span { Span }
 import ./terms
 import ./timeclock { Stretch }
+import ./turnout
 
 // For the routes that reckon. A usual timesheet takes microseconds, but one that's cut at every
 // minute takes about as long as a request is normally allowed, and mustn't hold up the chain's pay.
@@ -77,6 +78,7 @@ fn change_of(row: ChangeRow, chain: Calendar) -> Change {
     before: move.before.map(hours => hours.slot()),
     after: move.after.map(hours => hours.slot()),
     by: row.initiator,
+    made_in: calendar.minute_of(row.made_at),
     made_on: chain.day_of(row.made_at),
     accepted_on: row.accepted_at.map(moment => chain.day_of(moment)),
   }
@@ -111,7 +113,10 @@ pub fn load(edit tx: Tx, scope: PayScope, week: Week) -> List<Timesheet> {
   first = calendar.moment_of(week.span.start) - margin
   last = calendar.moment_of(week.span.end) + margin
 
-  days = days_from(edit tx, week.monday.day_number(), 7)
+  // Turning up on Saturday can accept Monday's hours, if Sunday is short. And whether Sunday's last
+  // minutes only run over depends on the Monday after.
+  turnout_days = days_from(edit tx, week.monday.day_number() - 2, 10)
+  days = turnout_days[2..9]
   wages =
     tx.all<Wage>("select * from {scope.wages()} order by from_day").group_by(row => row.worker_id)
   changed = tx.all<ChangeRow>("""
@@ -155,7 +160,7 @@ pub fn load(edit tx: Tx, scope: PayScope, week: Week) -> List<Timesheet> {
       worker_id,
       week,
       days: paid_days,
-      history,
+      history: turnout.with_turning_up(history, turnout_days),
       stretches: copy rows_of(clocked, worker_id),
       settlements: copy settlements,
       paid: rows_of(paid, worker_id).first()?.total else Pay {},

@@ -152,3 +152,14 @@ test "turning up on Sunday accepts the shift's Monday, and not the other way" {
     expect statement(chain.bo, "22").text_at("differences.0.cause") == "unexplained"
   })
 }
+
+test "turning up on Saturday accepts Monday's hours, where Sunday is an hour short" {
+  scene.with_chain_in("America/New_York", chain => {
+    // It's from 23:30 on Saturday there, to 00:30 on Monday.
+    go_to("12 15:00")
+    _ = publish(chain.max, chain.north, chain.ann, "14 04:30", "15 04:30")
+    work([chain.ann], chain.north, "14 04:30", "14 04:45")
+    go_to("16 09:00")
+    expect statement(chain.ann, "15").text_at("differences.0.cause") == "unexplained"
+  })
+}
