@@ -5,19 +5,23 @@ import keys { KeyChecks }
 import random { Rng }
 import server/scenarios { move_clock }
 import server/test_db
+import ./plain { Rate, Terms }
 import ./scene { Chain, admin, close_week, fake_keys, go_to, punch_in, unexplained, with_chain }
 
 with scenarios
 with Keys, KeyChecks = fake_keys()
 
 // Minutes from midnight, on both sides of each grace and break that's tried.
-const marks = [-300, -200, -30, -3, 0, 3, 30, 61, 91, 200, 241, 300]
+const near_marks = [-300, -200, -30, -3, 0, 3, 30, 61, 91, 200, 241, 300]
+
+// These reach further than a grace or a break can, but are all within one shift's length.
+const far_marks = [-900, -700, -500, -300, -3, 3, 61, 300, 500]
 
 fn moment_of(mark: Int) -> Moment { scene.moment("22 00:00") + 1m * mark }
 
 fn pick(edit rng: Rng, choices: [Int]) -> Int { choices[rng.below(choices.size)] }
 
-fn any_times(edit rng: Rng) -> json.Writer {
+fn any_times(edit rng: Rng, marks: [Int]) -> json.Writer {
   first = rng.below(marks.size - 1)
   json.object()
     .put("starts_at", "{moment_of(marks[first])}")
@@ -40,12 +44,12 @@ fn settle_and_close(chain: Chain, monday: Str) -> Int {
 }
 
 // Removes a stretch or adds one. That may well be refused.
-fn try_a_correction(chain: Chain, edit rng: Rng) {
+fn try_a_correction(chain: Chain, edit rng: Rng, marks: [Int]) {
   ids = test_db.rows("select id from stretch order by id").map(row => row[0] else "")
   edits = if rng.below(2) == 0 and rng.choice(ids) is some(id) {
     "\"remove\":[{id}]"
   } else {
-    "\"add\":[{any_times(edit rng).put("branch_id", chain.north).finish()}]"
+    "\"add\":[{any_times(edit rng, marks).put("branch_id", chain.north).finish()}]"
   }
 
   reply =
@@ -57,23 +61,25 @@ fn is_explained(chain: Chain, monday: Str) -> Bool {
   unexplained(chain, monday).int_at("items.size") == 0
 }
 
-fn correct_beside(chain: Chain, edit rng: Rng, closed_monday: Str) {
+fn correct_beside(chain: Chain, edit rng: Rng, marks: [Int], closed_monday: Str) {
   for _ in 0..6 {
-    try_a_correction(chain, edit rng)
+    try_a_correction(chain, edit rng, marks)
     expect is_explained(chain, closed_monday)
   }
 }
 
-test "a closed week has no unexplained difference, whatever happens beside it" {
-  set_time_limit(120s)
-  var rng = random.new(u64(each(0..120)))
+// With `tiers` that ask for a month's notice, the shift counts as added.
+fn play_night(seed: u64, marks: [Int], tiers: [Rate]) {
+  var rng = random.new(seed)
   with_chain(chain => {
-    terms = json.object()
-      .put("tiers", List<Int>())
-      .put("grace_minutes", pick(edit rng, [5, 90, 240]))
-      .put("break_minutes", pick(edit rng, [0, 35, 240]))
-    expect admin().put("/policy/2027-03-01", terms.finish()).status() == 204
-    shift = any_times(edit rng).put("worker_id", chain.ann.id).finish()
+    terms = Terms {
+      tiers: copy tiers,
+      grace_minutes: pick(edit rng, [5, 90, 240]),
+      break_minutes: pick(edit rng, [0, 35, 240]),
+    }
+
+    expect admin().put("/policy/2027-03-01", json.encode(terms)).status() == 204
+    shift = any_times(edit rng, marks).put("worker_id", chain.ann.id).finish()
     expect chain.max.client.post("/branches/{chain.north}/shifts", "\{\"shifts\":[{shift}]}")
         .status()
       == 201
@@ -99,10 +105,20 @@ test "a closed week has no unexplained difference, whatever happens beside it" {
     expect is_closed
     _ = chain.ann.client.post("/clock/out", "")
     go_to("29 09:00")
-    correct_beside(chain, edit rng, "15")
+    correct_beside(chain, edit rng, marks, "15")
 
     expect settle_and_close(chain, "22") == 200
     expect chain.pat.client.post("/weeks/2027-03-15/reopen", "").status() == 204
-    correct_beside(chain, edit rng, "22")
+    correct_beside(chain, edit rng, marks, "22")
   })
+}
+
+test "a closed week has no unexplained difference, whatever happens beside it" {
+  set_time_limit(120s)
+  play_night(u64(each(0..120)), near_marks, [])
+}
+
+test "nor does it gain one from turning up for added hours" {
+  set_time_limit(120s)
+  play_night(u64(each(0..40)), far_marks, [Rate { under_days: 30, added: 10, cut: 20, moved: 10 }])
 }
