@@ -38,6 +38,27 @@ test "the grace has a limit, on either side of a shift" {
     == [(6, :cut, :unexplained), (6, :added, :unexplained)]
 }
 
+test "clocking five minutes in every six, with no shift, is unexplained each time" {
+  worked = List.filled_by(80, n => clocked(at(9, 6 * n), at(9, 6 * n + 5)))
+  expect summary(History { worked, now: at(48) })
+    == List.filled(80, (5, Kind.added, Cause.unexplained))
+}
+
+test "the grace is only for time that touches the schedule" {
+  early = clocked(at(8, 56), at(8, 59))
+  expect summary(nine_to_five([early, clocked(at(9), at(17, 2)), clocked(at(17, 3), at(17, 4))]))
+    == [(3, :added, :unexplained), (2, :added, :grace), (1, :added, :unexplained)]
+
+  // The shift may be on the other side of midnight, or at another branch.
+  for (shift, extra) in [
+    (hours(24, 30), clocked(at(23, 55), at(24))),
+    (hours(-6, 0, south), clocked(at(0), at(0, 5))),
+  ] {
+    expect summary(History { changes: [posted(shift)], worked: [shift, extra], now: at(48) })
+      == [(5, :added, :grace)]
+  }
+}
+
 test "a short gap between two stretches is a break" {
   expect summary(nine_to_five([hours(9, 12), clocked(at(12, 35), at(17))]))
     == [(35, :cut, :meal_break)]

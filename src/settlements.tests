@@ -1,5 +1,5 @@
 import keys { KeyChecks }
-import server/scenarios
+import server/scenarios { move_clock }
 import ./scene {
   earned, fake_keys, go_to, publish, rule_on, statement, unexplained, with_chain, work,
 }
@@ -50,5 +50,24 @@ test "only payroll settles, and only where the clock and the schedule disagree" 
     expect chain.max.client.get("/weeks/2027-03-22/unexplained").status() == 403
     expect rule_on(chain.pat, chain.bo, "22 22:00", "23 06:00", "worker").status() == 204
     expect unexplained(chain, "22").int_at("items.size") == 0
+  })
+}
+
+test "five minutes with no shift are paid and listed, and five beside a shift are grace" {
+  scene.with_chain_at_16(chain => {
+    _ = publish(chain.max, chain.north, chain.bo, "22 09:00", "22 17:00")
+    go_to("22 08:55")
+    _ = scene.punch_in(chain.bo, chain.north)
+    work([chain.ann], chain.north, "22 09:00", "22 09:05")
+    move_clock(scene.moment("22 17:05") - 30s - Clock.now())
+    _ = chain.bo.client.post("/clock/out", "")
+    go_to("29 09:00")
+
+    bos = scene.statement(chain.bo, "22")
+    expect [0, 1].map(at => bos.text_at("differences.{at}.cause")) == ["grace", "grace"]
+    expect earned(chain.ann, "22").wage_cents == 134
+    listed = unexplained(chain, "22")
+    expect listed.int_at("items.size") == 1 and listed.int_at("items.0.worker_id") == chain.ann.id
+    expect scene.close_week(chain.pat, "22").text_at("code") == "unexplained"
   })
 }
