@@ -55,6 +55,25 @@ pub spec fn outlasts_grace(history: History, day: Day, minute: Int) -> Bool {
   }
 }
 
+// Whether the minute's run has scheduled time directly before or after it, within the grace.
+pub spec fn is_beside_schedule(history: History, day: Day, minute: Int) -> Bool {
+  (grace, whereabouts) = (day.policy.grace_minutes, whereabouts_at(history, day, minute))
+  (any before in minute - grace..minute {
+    whereabouts_at(history, day, before).0 != :off
+      and lasts(history, day, whereabouts, before + 1, minute)
+  })
+    or any after in minute + 1..=minute + grace {
+      whereabouts_at(history, day, after).0 != :off
+        and lasts(history, day, whereabouts, minute, after - 1)
+    }
+}
+
+// The grace covers a short run that's in scheduled time, or directly beside it.
+pub spec fn is_excused_by_grace(history: History, day: Day, minute: Int) -> Bool {
+  not outlasts_grace(history, day, minute)
+    and (whereabouts_at(history, day, minute).0 != :off or is_beside_schedule(history, day, minute))
+}
+
 // Payroll's latest finding comes first, if the clock and the schedule are still as it saw them.
 pub spec fn excuse_at(history: History, day: Day, minute: Int) -> Excuse {
   opaque
@@ -65,7 +84,7 @@ pub spec fn excuse_at(history: History, day: Day, minute: Int) -> Excuse {
 
   if settled is some(settlement) { return :settled(settlement.by) }
   if actual == :off and is_in_break(history, day, minute) { return :meal_break }
-  if outlasts_grace(history, day, minute) { :nothing } else { :grace }
+  if is_excused_by_grace(history, day, minute) { :grace } else { :nothing }
 }
 
 pub spec fn verdict_at(history: History, day: Day, minute: Int) -> Verdict? {
@@ -120,6 +139,23 @@ pub spec fn is_listed(history: History, day: Day, differences: [Difference], end
     and every minute in day.span.start..end {
       verdict_at(history, day, minute) is none or any each in differences { each.span.has(minute) }
     }
+}
+
+// However short it is, time on the clock with no shift in it or beside it is on payroll's list
+// until they settle it.
+pub proof fn time_with_no_shift_is_listed(history: History, day: Day, clocked: Span, minute: Int) {
+  spec place = actual_at(history, day, minute)
+
+  require day.span.has(minute) and clocked.has(minute) and place != :off
+  require actual_at(history, day, clocked.start - 1) != place
+  require actual_at(history, day, clocked.end) != place
+  require every other in clocked.start - 1..=clocked.end {
+    standing_at(history, day, other).scheduled() == :off
+  }
+
+  require not history.settlements.any(each => each.span.has(minute))
+
+  claim verdict_at(history, day, minute)?.cause == :unexplained
 }
 
 // ## Lemmas

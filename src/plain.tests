@@ -127,7 +127,8 @@ fn Model.tolerance(self, minute: Int) -> Text {
   var start = minute, end = minute + 1
   while end - start <= terms.grace_minutes and @places(start - 1) == places { start -= 1 }
   while end - start <= terms.grace_minutes and @places(end) == places { end += 1 }
-  if end - start <= terms.grace_minutes { "grace" } else { "unexplained" }
+  is_by_a_shift = [start - 1, minute, end].any(each => place_among(@shifts, each) != 0)
+  if end - start <= terms.grace_minutes and is_by_a_shift { "grace" } else { "unexplained" }
 }
 
 // What a statement says of a minute. The places are posted, promised, scheduled and worked.
