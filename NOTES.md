@@ -2,7 +2,6 @@
 
 ## Open questions
 SPEC.md doesn't settle these. Each says what happens today.
-3. **Should the grace have a limit for each day?** It applies to each unbroken difference. Someone who clocks five minutes in every six, with no shift, is paid for them all and never reaches payroll's list.
 4. **Should trades and punches be rationed?** They aren't, and changes are never deleted. With 200,000 changes and 5,000 stretches for one worker in a week, closing runs out of time for the whole chain. With 50,000 changes it takes a second. Two workers with a script could do that.
 5. **Which of two deleted shifts has come back?** If two shifts under 8 hours apart are both deleted, and the first is then created again, that also counts as moving the second, whose cut is priced from that day. This follows from paying a deletion and a creation as an edit, and favors the worker.
 6. **May ids be consecutive?** A gap shows that someone else clocked in or got a payslip, though not who or how much. Random ids would hide it.
@@ -18,6 +17,7 @@ SPEC.md doesn't settle these. Each says what happens today.
 7. Only payroll and I see my pay, and a manager changes only their own branches' shifts.
 8. A manager can't change my shift over a request of mine that a manager could still approve.
 9. Turning up for added hours protects me just as accepting them does.
+10. Time that I clock with no shift beside it is paid, and reaches payroll's list.
 
 ## Other rules
 - Notice is the number of calendar days, in the chain's one time zone, from the change to the day that the minute falls on. So the two halves of an overnight shift can be in different tiers, and each is listed as its own difference.
@@ -34,7 +34,7 @@ SPEC.md doesn't settle these. Each says what happens today.
 - Time that has passed can't be rescheduled. So a shift that has begun can be shortened or extended, but not deleted.
 - A shift, a stretch that payroll adds, or a settlement is 24 hours at most, and dates are in the years 2000 to 2999.
 - Clocking in rounds down to the minute, and clocking out rounds up. A stretch that's still open is paid up to now.
-- The grace covers an unbroken difference only if all of it fits, even where it runs past midnight or into another week. Each day's part goes by that day's limit.
+- The grace covers an unbroken difference only if all of it fits, even where it runs past midnight or into another week. Each day's part goes by that day's limit. The scheduled time that it's beside may be at any branch, and needn't have been worked.
 - Breaks are unpaid. Minutes in a break or the grace earn no premium, unless payroll settles them on a manager.
 - A difference that's settled on a manager is priced as an amendment on the day. A settlement lapses for minutes whose clocked place is then corrected.
 - A statement takes the rest of the week to go as it's scheduled, so it shows premiums that are still to come, but only wages for time clocked.

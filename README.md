@@ -12,7 +12,7 @@ Every clocked minute earns the worker's wage. A minute that a manager changed at
 | 2 to 6 | 25% | 50% | 25% |
 | 0 or 1 | 50% | 100% | 50% |
 
-A shift that's moved to other hours has some minutes cut and some added. Clocking up to 5 minutes off the schedule, or out for a break of up to 35, needs no explanation. Accepting a change never gives up its premium.
+A shift that's moved to other hours has some minutes cut and some added. Clocking up to 5 minutes off the schedule, or out for a break of up to 35, needs no explanation. That grace excuses time outside the schedule only where it directly precedes or follows scheduled time. Any other is unexplained, however short, and is still paid. Accepting a change never gives up its premium.
 
 Clocking any of a shift's added hours, at its branch, counts as accepting the shift as it stood at that minute. That goes by the clock as payroll has corrected it. Working only promised hours accepts nothing. Nor does running over them, at either end, by no more than the grace, or asking to extend a shift. A change's `accepted_at` shows only a call of `accept`.
 
@@ -101,7 +101,8 @@ A statement has what's `earned` and `paid`, the `matches` of worked stretches to
 - A week's wages cover each clocked minute once, at its day's wage, and are rounded up by less than a cent.
 - A week's premium is the sum of each minute's own percentage of its own day's wage, rounded up by less than a cent.
 - The differences have each minute that differs, once and in order, with that minute's cause, percentage and wage.
-- Where the clock and the schedule disagree, the latest settlement that still fits them decides. Failing that, time that was added late and neither accepted nor worked needs no explanation. Nor does time off between two stretches that are at most a break apart, or a difference that fits in the grace as a whole, even across midnight. Any other is unexplained.
+- Where the clock and the schedule disagree, the latest settlement that still fits them decides. Failing that, time that was added late and neither accepted nor worked needs no explanation. Nor does time off between two stretches that are at most a break apart, or a difference that fits in the grace as a whole, even across midnight, and is in scheduled time or directly beside it. Any other is unexplained.
+- Time on the clock with no scheduled time in it or beside it is unexplained, however short, unless payroll has settled it.
 - Such a minute earns a premium only if it's settled on a manager. If it's also not as promised, it earns the percentage for no notice.
 - Working out a worker's payslip fails if any minute of their week is unexplained at the time, and only then. Otherwise it brings what they've been paid for the week to just what they've earned.
 - Only a minute that a manager initiated earns a premium. The minutes that a worker's request alters earn none, unless payroll finds that a manager overruled it.

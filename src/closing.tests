@@ -41,7 +41,8 @@ test "payroll closes a week once it's over and explained" {
 
 test "six minutes off the schedule hold up both weeks, though each has only three" {
   with_chain(chain => {
-    work([chain.ann], chain.north, "07 23:57", "08 00:03")
+    _ = publish(chain.max, chain.north, chain.ann, "07 16:00", "07 23:57")
+    work([chain.ann], chain.north, "07 16:00", "08 00:03")
     go_to("16 09:00")
     for monday in ["01", "08"] {
       expect close_week(chain.pat, monday).text_at("code") == "unexplained"

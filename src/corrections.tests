@@ -41,6 +41,7 @@ test "a forgotten clock-out is mended, and the worker sees what was there" {
 
 test "work that comes to light after closing is still paid" {
   with_chain(chain => {
+    _ = publish(chain.max, chain.north, chain.ann, "08 00:00", "08 00:02")
     work([chain.ann], chain.north, "07 23:57", "08 00:02")
     go_to("09 09:00")
     expect close_week(chain.pat, "01").int_at("payslips") == 1

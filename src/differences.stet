@@ -2,8 +2,8 @@
 // any of those starts or ends, so that one minute can speak for each piece.
 import time { DayNumber }
 import ./minutes {
-  actual_at, excuse_at, is_in_break, is_listed, lasts, outlasts_grace, standing_at, total_percent,
-  verdict_at, whereabouts_at,
+  actual_at, excuse_at, is_excused_by_grace, is_in_break, is_listed, lasts, outlasts_grace,
+  standing_at, total_percent, verdict_at, whereabouts_at,
 }
 import ./policy { Policy }
 import ./promise { Change, Initiator, Standing, Target }
@@ -143,12 +143,13 @@ fn History.is_break(self, off: Span, day: Day) -> Bool {
 }
 
 // The grace goes by all of the time around a piece that has the same whereabouts, so that it can't
-// excuse a long absence a piece at a time, or start again at midnight.
+// excuse a long absence a piece at a time, or start again at midnight. That time has to be
+// scheduled, or directly beside time that is.
 fn History.is_in_grace(self, pieces: [Piece], at: Int, day: Day) -> Bool {
   proved require @is_cut_into(pieces, day.surroundings(), day)
   proved require 0 <= at < pieces.size and day.span.has(pieces[at].span.start)
   claim every minute in pieces[at].span.start..pieces[at].span.end {
-    result == not outlasts_grace(self, day, minute)
+    result == is_excused_by_grace(self, day, minute)
   }
 
   whereabouts = pieces[at].whereabouts()
@@ -180,7 +181,10 @@ fn History.is_in_grace(self, pieces: [Piece], at: Int, day: Day) -> Bool {
     minutes.run_decides_grace(self, day, minute, start, end)
   }
 
-  end - start <= day.policy.grace_minutes
+  if end - start > day.policy.grace_minutes { return false }
+
+  // A run that short stops before the surroundings do, so it has a piece on each side.
+  [first - 1, at, last + 1].any(each => pieces[each].standing.scheduled() != :off)
 }
 
 fn History.excuse(self, pieces: [Piece], at: Int, day: Day) -> Excuse {
