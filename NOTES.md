@@ -2,7 +2,6 @@
 
 ## Open questions
 SPEC.md doesn't settle these. Each says what happens today.
-4. **Should trades and punches be rationed?** They aren't, and changes are never deleted. With 200,000 changes and 5,000 stretches for one worker in a week, closing runs out of time for the whole chain. With 50,000 changes it takes a second. Two workers with a script could do that.
 5. **Which of two deleted shifts has come back?** If two shifts under 8 hours apart are both deleted, and the first is then created again, that also counts as moving the second, whose cut is priced from that day. This follows from paying a deletion and a creation as an edit, and favors the worker.
 6. **May ids be consecutive?** A gap shows that someone else clocked in or got a payslip, though not who or how much. Random ids would hide it.
 7. **Should the database refuse a backdated change or acceptance?** No route takes such a time, but someone with access to the database can write one. Refusing it would also stop an import of old schedules.
@@ -30,6 +29,7 @@ SPEC.md doesn't settle these. Each says what happens today.
 - A request or a trade gives up the premium only on the minutes that it alters. It can't be approved once its shift has changed or the time has passed.
 - A pending request holds up only a manager's own changes, so another request or a trade can still be approved over it. It does so even while another shift is in its way. A change that's invalid, in the past or overlapping is refused for that first.
 - A trade needs no manager's approval, though a manager of either branch may decline one that's pending.
+- The daily limit goes by the chain's days. A request that's later declined or withdrawn still counts, and a call that has something else wrong with it is refused for that first.
 - Moving a shift between branches takes a manager of both. Otherwise one deletes it and the other creates it, which pays the same.
 - Time that has passed can't be rescheduled. So a shift that has begun can be shortened or extended, but not deleted.
 - A shift, a stretch that payroll adds, or a settlement is 24 hours at most, and dates are in the years 2000 to 2999.

@@ -84,6 +84,8 @@ Send a token as `Authorization: Bearer …`. Times are RFC 3339, in whole minute
 | | `PUT /workers/:id/wage/:day` | `hourly_cents`, from that day on |
 | | `POST /weeks/:monday/close`, `/reopen` | |
 
+In one calendar day, a worker may make 100 requests and trades in all, counting the trades that they approve as the partner. The next gets 429 with the code `daily_limit`, and changes nothing. A refused call doesn't count. Declining, withdrawing and clocking are never rationed.
+
 A statement has what's `earned` and `paid`, the `matches` of worked stretches to promised shifts, payroll's `settlements`, and the `differences`. Each difference has one of these causes:
 
 | Cause | Initiator | Meaning |
@@ -120,6 +122,7 @@ A statement has what's `earned` and `paid`, the `matches` of worked stretches to
 - That a late change earns no more than it should: which day its notice counts from after several changes, beyond the cases above, and that added hours which were never accepted earn nothing when they're withdrawn.
 - Reading a week from the database, time zones, finding the promised shifts, what a statement shows, and that a closing goes through every worker and saves their payslips. Generated stories of a Sunday, Monday and Tuesday go through the routes, and their statements, matches and payslips are compared with a separate model of each minute. They have midnights, a change of policy, rises, requests, trades, acceptances, turning up, the grace, breaks, settlements, corrections and reopening.
 - That a manager's change is refused just when it's about a request that could still be approved, on generated stories.
+- The daily limit on requests and trades.
 - That a closed week never gains an unexplained difference from what happens beside it.
 - Who may call what, and that a manager keeps to their own branches.
 - That no reply to another worker, a manager, the admin or a stranger depends on a worker's wage or on who a difference was settled on. Ids are consecutive, so a gap does show that someone else clocked in or got a payslip.

@@ -9,5 +9,6 @@ limits src/main.stet
   only src/access may use server/tables
   only src/schedule may use src/access.shifts_to_change, src/access.changes_to_record
   only src/requests may use src/schedule.grant
+  only src/rations may use src/access.rations_of
   only src/closing may use src/access.weeks_for_payroll, src/access.payslips_to_issue
   nobody may use db.unchecked

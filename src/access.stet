@@ -219,6 +219,14 @@ pub fn requests_of(member: Member) -> sql.Writable<Requests, sql.Everyone> {
   }
 }
 
+// How many requests and trades each worker has made on each day.
+pub type Rations {}
+Rations is tables.Shared { name = "ration" }
+
+pub fn rations_of(worker_id: Int) -> sql.Writable<Rations, sql.Everyone> {
+  Rations.rows().restrict_to("worker_id = {worker_id}")
+}
+
 // ## Hours and pay
 
 pub type Stretches {}

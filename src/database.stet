@@ -377,5 +377,15 @@ pub Migrations is db.Schema {
         end $$
         """,
     ).ignorable(),
+    db.step(
+      "create_ration",
+      """
+        create table ration (
+          worker_id bigint not null references account,
+          day date not null,
+          used integer not null,
+          primary key (worker_id, day))
+        """,
+    ).ignorable(),
   ]
 }

@@ -12,6 +12,7 @@ import server/verbs { Verbs }
 import ./access { Crew, Member }
 import ./branches
 import ./hours { Hours, Move, MoveRow }
+import ./rations
 import ./schedule { Shift }
 
 pub fn add_routes(edit router: http.Router<Text>) {
@@ -79,6 +80,7 @@ fn save(
   partner_shift_id: Int? = none,
 ) -> Created<Added> {
   schedule.check_move(edit tx, worker.id, shift, after)
+  rations.spend(edit tx, worker.id)
   columns = Move { before: shift.map(each => each.hours()), after }.row()
   id = row.required(tx.execute_one<Int>("""
     insert into {access.own_requests(worker)} (
@@ -168,6 +170,7 @@ fn approve(member: Member, edit tx: Tx, id: Int) {
 
   shift = unchanged_shift(edit tx, request.shift_id, move.before)
   schedule.grant(edit tx, member, id, request.worker_id, shift, move.after)
+  if request.partner_id is some(partner_id) { rations.spend(edit tx, partner_id) }
 }
 
 fn decline(member: Member, edit tx: Tx, id: Int) {
