@@ -177,3 +177,22 @@ test "a closed week is just the server's, wherever Postgres puts midnight" {
     expect minutes.map(minute => is_minute_refused(chain, minute)) == [false, true, true, false]
   })
 }
+
+test "an early end doesn't let a write close a week before it's over" {
+  with_chain(_ => {
+    go_to("07 23:00")
+    expect is_refused("""
+      insert into week (monday, is_closed, ends_at) values ('2027-03-01', true, '2027-03-07 22:00Z')
+      """)
+  })
+}
+
+test "closing waits for Postgres, where that has the week end later" {
+  with_chain(chain => {
+    shift_its_midnights(1)
+    go_to("08 01:29")
+    expect close_week(chain.pat, "01").status() == 409
+    go_to("08 01:30")
+    expect close_week(chain.pat, "01").status() == 200
+  })
+}
