@@ -1,7 +1,7 @@
 // The database's own rules about closed weeks, tried with statements that no route would send.
 import keys { KeyChecks }
 import sql
-import server/scenarios
+import server/scenarios { move_clock }
 import ./scene {
   Chain, add_person, admin, close_week, earned, fake_keys, go_to, is_refused, punch_in, rule_on,
   with_chain, with_chain_in, work,
@@ -162,7 +162,7 @@ test "Monday's first hour can be settled, though Postgres takes it for Sunday's 
 test "a closed week is just the server's, wherever Postgres puts midnight" {
   with_chain(chain => {
     shift_its_midnights(each(-2, -1, 1, 2))
-    go_to("15 01:00")
+    go_to("15 02:30")
     expect close_week(chain.pat, "08").status() == 200
 
     wage = "/workers/{chain.ann.id}/wage/2027-03-15"
@@ -194,5 +194,50 @@ test "closing waits for Postgres, where that has the week end later" {
     expect close_week(chain.pat, "01").status() == 409
     go_to("08 01:30")
     expect close_week(chain.pat, "01").status() == 200
+  })
+}
+
+// Both sides of each half hour, in minutes from the server's end of the week of the 1st.
+fn around_the_end(look: fn(Int)) {
+  for mark in -120..=180 by 30 {
+    for minute in [mark - 1, mark] {
+      move_clock(scene.moment("08 00:00") + 1m * minute - Clock.now())
+      look(minute)
+    }
+  }
+}
+
+test "a write closes a week only half an hour after both its own end and Postgres's" {
+  set_time_limit(120s)
+  with_chain(_ => {
+    hours = each(-2..=2)
+    shift_its_midnights(hours)
+    around_the_end(minute => {
+      for early_hours in -2..=2 {
+        end = 60 * (hours - early_hours)
+        closing: Sql = """
+          insert into week (monday, is_closed, ends_at)
+          values ('2027-03-01', true, {scene.moment("08 00:00") + 1m * end})
+          on conflict (monday) do update set ends_at = excluded.ends_at
+          """
+        expect is_refused(closing) == (minute < max(end, 60 * hours) + 30)
+      }
+    })
+  })
+}
+
+test "a closing is not_over until the server and Postgres both allow it" {
+  with_chain(chain => {
+    hours = each(-2..=2)
+    shift_its_midnights(hours)
+    around_the_end(minute => {
+      reply = close_week(chain.pat, "01")
+      if minute < max(60, 60 * hours + 30) {
+        expect reply.status() == 409 and reply.text_at("code") == "not_over"
+      } else {
+        expect reply.status() == 200
+        _ = chain.pat.client.post("/weeks/2027-03-01/reopen", "")
+      }
+    })
   })
 }
