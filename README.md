@@ -132,4 +132,4 @@ A statement has what's `earned` and `paid`, the `matches` of worked stretches to
 - Nobody has two shifts or two stretches at once.
 - A change counts as a worker's only with their approved request or trade, once, and for just the hours in it. A request is never altered, apart from being answered once.
 - Payslips, the record of changes and the time zone are never rewritten.
-- A closed week's clocked minutes, settlements, wages and policy stay as they are, and a week that isn't over can't be closed. The server says when the week starts and ends, and the database checks that to within two hours. Another program that writes during a closing is held to this only if it's serializable, as the server is. That a change or an acceptance isn't backdated is left to the code.
+- A closed week's clocked minutes, settlements, wages and policy stay as they are. The server says when the week starts and ends, and the database checks that to within two hours. It can't be closed until half an hour after that end, and after its end by the database's own reckoning. Another program that writes during a closing is held to this only if it's serializable, as the server is. That a change or an acceptance isn't backdated is left to the code.

@@ -122,6 +122,19 @@ fn payslip_for(sheet: Timesheet, payroll: Payroll) -> NewPayslip? {
   NewPayslip { monday: sheet.week.monday, worker_id: sheet.worker_id, due, issued_by: payroll.id }
 }
 
+// Postgres has its own copy of the zone's rules, and refuses this if they have the week end later.
+fn mark_closed(edit tx: Tx, payroll: Payroll, week: Week) {
+  (starts_at, ends_at) = (calendar.moment_of(week.span.start), calendar.moment_of(week.span.end))
+  _ = tx.execute_and_count("""
+    insert into {access.weeks_for_payroll(payroll)} (monday, is_closed, starts_at, ends_at)
+    values ({week.monday}, true, {starts_at}, {ends_at})
+    on conflict (monday) do update set is_closed = true, starts_at = {starts_at}, ends_at = {ends_at}
+    """) catch e {
+    if e.cause != :constraint("week_is_over") { fail e }
+    fail error.conflict("That week isn't over yet by the database's reckoning.", code: "not_over")
+  }
+}
+
 data Closed is Json { payslips: Int }
 
 fn close(payroll: Payroll, edit tx: Tx, monday: Date) -> Closed {
@@ -138,6 +151,7 @@ fn close(payroll: Payroll, edit tx: Tx, monday: Date) -> Closed {
   }
 
   check_open(edit tx, monday, monday)
+  mark_closed(edit tx, payroll, week)
 
   var payslips = List<NewPayslip>(), after = 0
   loop {
@@ -148,12 +162,6 @@ fn close(payroll: Payroll, edit tx: Tx, monday: Date) -> Closed {
     }
   }
 
-  (starts_at, ends_at) = (calendar.moment_of(week.span.start), calendar.moment_of(week.span.end))
-  tx.execute("""
-    insert into {access.weeks_for_payroll(payroll)} (monday, is_closed, starts_at, ends_at)
-    values ({monday}, true, {starts_at}, {ends_at})
-    on conflict (monday) do update set is_closed = true, starts_at = {starts_at}, ends_at = {ends_at}
-    """)
   Closed { payslips: tx.insert_all(access.payslips_to_issue(payroll), payslips) }
 }
 

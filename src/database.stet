@@ -387,5 +387,24 @@ pub Migrations is db.Schema {
           primary key (worker_id, day))
         """,
     ).ignorable(),
+    // A week has to be over by Postgres's own reckoning too, or a write could give an early end.
+    db.step(
+      "wait_for_both_ends",
+      """
+        create or replace function check_week_is_over() returns trigger language plpgsql as $$
+        begin
+          if not times_of(new) @> tstzrange(
+            chain_midnight(new.monday) + interval '2 hours',
+            chain_midnight(new.monday + 7) - interval '2 hours'
+          ) then
+            raise check_violation using message = 'those are not the times of that week';
+          end if;
+          if greatest(new.ends_at, chain_midnight(new.monday + 7)) > now() - interval '30 minutes' then
+            raise check_violation using message = 'that week is not over', constraint = 'week_is_over';
+          end if;
+          return null;
+        end $$
+        """,
+    ).ignorable(),
   ]
 }
