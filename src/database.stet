@@ -406,5 +406,13 @@ pub Migrations is db.Schema {
         end $$
         """,
     ).ignorable(),
+    db.step(
+      "index_request_by_shift",
+      "create index concurrently if not exists request_by_shift on request (shift_id)",
+    ),
+    db.step(
+      "index_request_by_start",
+      "create index concurrently if not exists request_by_start on request (worker_id, new_starts_at)",
+    ),
   ]
 }

@@ -54,11 +54,13 @@ data Asked is Row { id: Int, columns: MoveRow }
 // Fails if the worker has asked about `shift`, or for some of `after`, and that can still be
 // approved. Otherwise a manager could do as they were asked, and it would earn a premium.
 fn check_answered(edit tx: Tx, worker_id: Int, shift: Shift?, after: Hours?) {
+  earliest = after.map(hours => hours.starts_at - 1m * span.longest_shift)  // for the index
   asked = tx.all<Asked>("""
     select * from {access.unanswered_requests(worker_id)} request
     where (shift_id = {shift?.id}
         or (new_branch_id = {after?.branch_id}
-          and new_ends_at > {after?.starts_at} and new_starts_at < {after?.ends_at}))
+          and new_starts_at > {earliest} and new_starts_at < {after?.ends_at}
+          and new_ends_at > {after?.starts_at}))
       and (shift_id is null or exists (
         select 1 from {access.posted_shifts()} shift
         where shift.id = request.shift_id

@@ -100,6 +100,27 @@ def load_busiest_worker(manager, branch, week):
     return worker
 
 
+def load_keenest_trader(manager, branch, week):
+    """One worker traded as often as is allowed for 90 days, and clocked every other minute of a week.
+
+    The trades are loaded as a manager's edits, which are no less work to replay."""
+    worker, _ = hire("crew", hourly_cents=1200)
+    psql(f"""
+        insert into stretch (worker_id, branch_id, starts_at, ends_at)
+        select {worker}, {branch}, minute, minute + interval '1m'
+        from generate_series(timestamptz '{week} 00:00Z', '{week + datetime.timedelta(6)} 23:58Z', '2m') minute;
+        insert into shift_change (
+          worker_id, shift_id, initiator, made_by, made_at,
+          old_branch_id, old_starts_at, old_ends_at, new_branch_id, new_starts_at, new_ends_at)
+        select {worker}, 0, 'manager', {manager}, nine - interval '24h' * (90 - n / 100),
+          {branch}, was, was + interval '8h', {branch}, becomes, becomes + interval '8h'
+        from generate_series(0, 8999) n,
+          lateral (select timestamptz '{week} 09:00Z' as nine) week,
+          lateral (select nine + interval '24h' * (n % 2) as was, nine + interval '24h' * (1 - n % 2) as becomes) days
+        order by n""")
+    return worker
+
+
 def keep_clocking(token, branch, stop, failures):
     try:
         while not stop.wait(0.01):
@@ -126,8 +147,13 @@ def close_while_clocking(payroll, branch):
 
 
 def publish_largest(manager, branch):
-    """Posts about as many shifts as fit in one request."""
+    """Posts about as many shifts as fit in one request, for a worker with a year's requests pending."""
     worker, _ = hire("crew", hourly_cents=1200)
+    psql(f"""
+        insert into request (worker_id, new_branch_id, new_starts_at, new_ends_at)
+        select {worker}, {branch}, six, six + interval '1h'
+        from generate_series(0, 36499) n, lateral (select timestamptz '{today} 18:00Z' + interval '24h' * (n / 100) as six) day;
+        analyze request""")
     days = [today + datetime.timedelta(n + 2) for n in range(700)]
     shifts = [{"worker_id": worker, "starts_at": f"{day}T09:00:00Z", "ends_at": f"{day}T17:00:00Z"} for day in days]
     return call(manager, "POST", f"/branches/{branch}/shifts", {"shifts": shifts}, 201)["ids"]
@@ -157,6 +183,12 @@ try:
     earned = timed("busiest worker", lambda: call(payroll, "GET", path))["earned"]
     assert earned == {"worked_minutes": 5040, "wage_cents": 5040 * 20, "premium_cents": 5040 * 5}, earned
     assert timed("close theirs", lambda: call(payroll, "POST", f"/weeks/{earlier}/close")) == {"payslips": 1}
+
+    earliest = earlier - datetime.timedelta(14)
+    path = f"/weeks/{earliest}/workers/{load_keenest_trader(manager_id, branch, earliest)}"
+    assert timed("keenest trader", lambda: call(payroll, "GET", path))["earned"]["worked_minutes"] == 5040
+    refusal = timed("close theirs", lambda: call(payroll, "POST", f"/weeks/{earliest}/close", status=409))
+    assert refusal["code"] == "unexplained", refusal
 
     assert len(timed("publish", lambda: publish_largest(manager, branch))) == 700
 finally:
