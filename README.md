@@ -111,16 +111,18 @@ A statement has what's `earned` and `paid`, the `matches` of worked stretches to
 - When a manager cancels a promised minute at short notice, it earns at least the policy's percentage for that notice. Accepting the change makes no difference to that, and shorter notice never earns less.
 - A minute that a manager adds or moves at short notice earns at least the policy's percentage once it's worked, accepted or not. If the worker wasn't due at that branch when a day began, it earns at least the percentage for that day's notice, whatever was posted and withdrawn earlier. If it's taken off and put back at the same branch on one day, it keeps its notice.
 - An added minute that the worker accepted earns at least a cut's percentage if a manager's next change withdraws it.
+- Given the minutes in which the worker turned up at a branch, a manager's change is accepted by that day if its shift has one of them, there, and still stood as they left it. That never undoes or delays a call of `accept`, and alters nothing else about a change.
 - A minute that's scheduled and worked as promised earns no premium.
 - Deleting a shift and creating it again, with no other change for that worker in between, is paid as follows. On one day, every minute is as one edit would have left it. Days apart, up to the minute's own day, a minute that comes back is as if it had been edited away and back on those days. One that ends up cut or as promised is judged as one edit on the later day, if the deletion is at short notice and the new shift is under 8 hours from the old.
 - An edit to another shift makes no difference to a cut, then or later, if that shift keeps some of its own hours and takes over none of the deleted one's.
 - Given the promised shifts, a stretch is matched to every one that it overlaps, and is left unmatched only if none is under 8 hours away.
 
-**Where the proofs stop.** They begin with a worker's changes, stretches, settlements, wages and policies already read, and end before anything is saved or sent. They take it that no two stretches overlap, which the database checks. They cover calls that return, so not a panic or a timeout. That a week's days follow each other without a gap is checked on every call. [src/minutes.stet](src/minutes.stet) says what they take one minute to earn.
+**Where the proofs stop.** They begin with a worker's changes, stretches, settlements, wages and policies already read, and end before anything is saved or sent. The rules on pay are given each change with the day that it was accepted, whether by `accept` or by turning up. They take it that no two stretches overlap, which the database checks. They cover calls that return, so not a panic or a timeout. That a week's days follow each other without a gap is checked on every call. [src/minutes.stet](src/minutes.stet) says what they take one minute to earn.
 
 **Only tested:**
 - That a late change earns no more than it should: which day its notice counts from after several changes, beyond the cases above, and that added hours which were never accepted earn nothing when they're withdrawn.
 - Reading a week from the database, time zones, finding the promised shifts, what a statement shows, and that a closing goes through every worker and saves their payslips. Generated stories of a Sunday, Monday and Tuesday go through the routes, and their statements, matches and payslips are compared with a separate model of each minute. They have midnights, a change of policy, rises, requests, trades, acceptances, turning up, the grace, breaks, settlements, corrections and reopening.
+- Which clocked minutes count as turning up, that they accept a shift which a request has since altered, and that nothing else counts as accepting.
 - That a manager's change is refused just when it's about a request that could still be approved, on generated stories.
 - The daily limit on requests and trades.
 - That a closed week never gains an unexplained difference from what happens beside it.

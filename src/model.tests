@@ -4,6 +4,7 @@ import ./example { at, hours, today, whole_day }
 import ./pay { PaidDay, Reckoning }
 import ./promise { Change }
 import ./span { Slot }
+import ./turnout
 
 type Hour = Int where 0 <= it <= 23
 type Length = Int where 1 <= it <= 9
@@ -165,9 +166,7 @@ test "each hour that's worked is paid, and each that's off the schedule is liste
   }
 }
 
-test "deleting and creating in place of every edit changes nothing" (steps: List<Step>) {
-  (events, shifts) = play(steps)
-  changes = events.map(event => event.change)
+fn recreating(changes: [Change]) -> List<Change> {
   var recreated = List<Change>()
   for change in changes {
     if change.by == :worker {
@@ -178,7 +177,23 @@ test "deleting and creating in place of every edit changes nothing" (steps: List
     recreated.extend([Change { ..change, after: none }, Change { ..change, before: none }])
   }
 
-  expect reckoned(recreated, shifts) == reckoned(changes, shifts)
+  recreated
+}
+
+test "deleting and creating in place of every edit changes nothing" (steps: List<Step>) {
+  (events, shifts) = play(steps)
+  changes = events.map(event => event.change)
+  expect reckoned(recreating(changes), shifts) == reckoned(changes, shifts)
+}
+
+test "nor does it change what turning up accepts" (steps: List<Step>, clocked: Hours) {
+  changes = play(steps).0.map(event => event.change)
+  outcomes = [changes, recreating(changes)].map(each => {
+    history = History { changes: each, worked: [clocked.slot()], now: at(48) }
+    reckoned(turnout.with_turning_up(history, [whole_day()]).changes, history.worked)
+  })
+
+  expect outcomes[0] == outcomes[1]
 }
 
 test "saving every shift as it is, after each change, changes nothing" (steps: List<Step>) {

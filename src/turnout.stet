@@ -41,10 +41,43 @@ fn turnouts_in(stint: Slot, promised: [Slot], days: [Day]) -> List<Turnout> {
   turnouts
 }
 
+spec fn is_at(turnout: Turnout, shift: Slot, minute: Int) -> Bool {
+  turnout.slot.branch_id == shift.branch_id
+    and turnout.slot.span.has(minute)
+    and shift.span.has(minute)
+}
+
+spec fn is_by(found: DayNumber?, day: DayNumber) -> Bool { found is some(on) and on <= day }
+
+// Whether `found` is no later than any day on which the worker turned up for the change's shift,
+// from the minute that it was made up to the one in which it was next changed.
+spec fn covers_turnouts(
+  found: DayNumber?,
+  change: Change,
+  later: [Change],
+  turnouts: [Turnout],
+) -> Bool {
+  shift = change.after else return true
+  every turnout in turnouts {
+    every minute in change.made_in..shift.span.end {
+      if is_at(turnout, shift, minute)
+          and (every next in later { next.before != shift or minute <= next.made_in }) {
+        is_by(found, turnout.day)
+      }
+    }
+  }
+}
+
 fn earlier_of(a: DayNumber?, b: DayNumber?) -> DayNumber? { min(a else return b, b else return a) }
 
 // The first day on which the worker turned up for `shift`, in a minute from `first` to `last`.
 fn first_day(turnouts: [Turnout], shift: Slot, first: Int, last: Int) -> DayNumber? {
+  claim every turnout in turnouts {
+    every minute in first..=last {
+      if is_at(turnout, shift, minute) { is_by(result, turnout.day) }
+    }
+  }
+
   (start, end) = (max(shift.span.start, first), min(shift.span.end - 1, last) + 1)
   if start >= end { return none }
   turnouts
@@ -61,8 +94,15 @@ fn first_day(turnouts: [Turnout], shift: Slot, first: Int, last: Int) -> DayNumb
 // `accept`, their own requests may alter that shift, and a manager's next change to it ends it. Its
 // hours tell it from the worker's other shifts.
 fn turned_up_on(change: Change, later: [Change], turnouts: [Turnout]) -> DayNumber? {
+  claim covers_turnouts(result, change, later, turnouts)
+
   var shift = try change.after, since = change.made_in, found: DayNumber? = none
-  for next in later {
+  for at, next in later {
+    invariant covers_turnouts(found, change, later, turnouts)
+      or (shift == change.after
+        and since == change.made_in
+        and every done in later[..at] { done.before != shift })
+
     if next.before != shift { continue }
     found = earlier_of(found, first_day(turnouts, shift, since, next.made_in))
     if next.by == :manager { return found }
@@ -74,6 +114,19 @@ fn turned_up_on(change: Change, later: [Change], turnouts: [Turnout]) -> DayNumb
 }
 
 fn with_turnouts(changes: [Change], turnouts: [Turnout]) -> List<Change> {
+  // Each change is as it was, but that it may be accepted sooner.
+  claim result.size == changes.size
+  claim every at, change in changes {
+    result[at] == Change { ..change, accepted_on: result[at].accepted_on }
+      and if change.accepted_on is some(day) { is_by(result[at].accepted_on, day) }
+  }
+
+  claim every at, change in changes {
+    if change.by == :manager {
+      covers_turnouts(result[at].accepted_on, change, changes[at + 1..], turnouts)
+    }
+  }
+
   List.filled_by(changes.size, at => {
     change = changes[at]
     if change.by == :worker { return change }
