@@ -1,10 +1,7 @@
 # Notes
 
 ## Open questions
-SPEC.md doesn't settle these. Each says what happens today.
-5. **Which of two deleted shifts has come back?** If two shifts under 8 hours apart are both deleted, and the first is then created again, that also counts as moving the second, whose cut is priced from that day. This follows from paying a deletion and a creation as an edit, and favors the worker.
-6. **May ids be consecutive?** A gap shows that someone else clocked in or got a payslip, though not who or how much. Random ids would hide it.
-7. **Should the database refuse a backdated change or acceptance?** No route takes such a time, but someone with access to the database can write one. Refusing it would also stop an import of old schedules.
+There are none.
 
 ## Rules that must always hold
 1. I'm paid for every minute that I worked, once, whether or not it was on a schedule.

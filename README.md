@@ -21,7 +21,8 @@ When a manager puts back a minute that has been off the schedule since an earlie
 Deleting a shift and creating it again pays the same as editing it, within these limits:
 - On one day, it always pays as one edit.
 - Days apart, hours that end up as promised still earn nothing, and cuts are paid as one edit on the later day. If the new shift is 8 hours or more from the old, it's another shift, and the cut counts from the deletion.
-- Editing another shift leaves that cut as it is, and so does deleting another and creating it again. The exception is a shift that's moved into the deleted hours, or closer to them than to where it was, which counts as the deleted one coming back.
+- Editing another shift leaves that cut as it is, and so does deleting another afterward and creating it again. The exception is a shift that's moved into the deleted hours, or closer to them than to where it was, which counts as the deleted one coming back.
+- If two shifts under 8 hours apart are both deleted, and the one that was deleted first is then created again, that also counts as moving the second, whose cut is priced from that day.
 - Added or moved hours that come back on a later day pay the same as editing them away and back on those two days.
 - A deletion with full notice is final, so hours that come back at short notice count as added.
 
@@ -97,6 +98,12 @@ A statement has what's `earned` and `paid`, the `matches` of worked stretches to
 | `grace`, `meal_break` | | They disagree, within the policy's tolerance |
 | `unexplained` | | They disagree, and the week can't be closed |
 
+## Limits
+
+- Ids are consecutive. A gap shows that someone else clocked in or got a payslip, though not who or how much.
+- The database doesn't refuse a backdated change or acceptance, so that old schedules can be imported. No route takes such a time, but someone with access to the database can write one.
+- Which deleted shift has come back is told by its hours alone, so creating one again can reprice another's cut, as [the policy](#the-policy) says. That favors the worker.
+
 ## What's proved, and what's only tested
 
 **Proved,** of the rules, for any history that they're given:
@@ -127,11 +134,11 @@ A statement has what's `earned` and `paid`, the `matches` of worked stretches to
 - The daily limit on requests and trades.
 - That a closed week never gains an unexplained difference from what happens beside it.
 - Who may call what, and that a manager keeps to their own branches.
-- That no reply to another worker, a manager, the admin or a stranger depends on a worker's wage or on who a difference was settled on. Ids are consecutive, so a gap does show that someone else clocked in or got a payslip.
+- That no reply to another worker, a manager, the admin or a stranger depends on a worker's wage or on who a difference was settled on. Gaps in ids are left out of that (see [Limits](#limits)).
 - Races and lost replies. A script closes a week of 5,000 workers on the built program.
 
 **Checked by the database on every write,** whichever route sends it:
 - Nobody has two shifts or two stretches at once.
 - A change counts as a worker's only with their approved request or trade, once, and for just the hours in it. A request is never altered, apart from being answered once.
 - Payslips, the record of changes and the time zone are never rewritten.
-- A closed week's clocked minutes, settlements, wages and policy stay as they are. The server says when the week starts and ends, and the database checks that to within two hours. It can't be closed until half an hour after that end, and after its end by the database's own reckoning. Another program that writes during a closing is held to this only if it's serializable, as the server is. That a change or an acceptance isn't backdated is left to the code.
+- A closed week's clocked minutes, settlements, wages and policy stay as they are. The server says when the week starts and ends, and the database checks that to within two hours. It can't be closed until half an hour after that end, and after its end by the database's own reckoning. Another program that writes during a closing is held to this only if it's serializable, as the server is.

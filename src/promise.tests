@@ -56,6 +56,18 @@ test "a new shift isn't the deleted one if it could as well be another that was 
   expect standing_at(6, back).amended_on() == today - 1
 }
 
+test "of two deleted shifts, bringing back the first counts as moving the second" {
+  (morning, evening) = (hours(6, 10), hours(16, 20))
+  cleared = [
+    posted(morning),
+    posted(evening),
+    amended(10, morning, none),
+    amended(8, evening, none),
+  ]
+  expect standing_at(16, cleared[..] + [amended(1, none, morning)]).amended_on() == today - 1
+  expect standing_at(6, cleared[..] + [amended(1, none, evening)]).amended_on() == today - 10
+}
+
 test "an acceptance outlasts a deletion, but not the worker's own request" {
   added = accepted(amended(10, none, hours(9, 17)))
   expect standing_at(9, [added, amended(1, hours(9, 17), none)]).accepted == :at(north)
