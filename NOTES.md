@@ -38,7 +38,7 @@ There are none.
 - A statement shows a promised shift whole, with all of its stretches, if any of them has a part in its week. So a match across Sunday's midnight is in both weeks, though each minute is paid in one.
 - Wages and premiums are each rounded up to the cent, once a week. There's no overtime or tax.
 - Where a policy's tiers overlap, the best one is paid. Once any shift has been posted, a new policy can't begin sooner than the longest notice in it or in the one it replaces.
-- A week can be closed from an hour after it ends, or once Sunday's grace has run out if that's longer. Where Postgres's rules for the zone have it end later, closing also waits until half an hour after that, and answers `not_over` meanwhile. Its clock, settlements, wages and policy are then fixed until payroll reopens it. Closing it again issues payslips for the difference, which may be negative.
+- A week can be closed from an hour after it ends, or once Sunday's grace has run out if that's longer. Where Postgres's rules for the zone have it end later, closing also waits until half an hour after that, and answers `not_over` meanwhile. The week's clock, settlements, wages and policy are then fixed until payroll reopens it. Closing it again issues payslips for the difference, which may be negative.
 - A correction beside a closed week is refused if it makes time there unexplained that wasn't already, as when it takes away the end of a break, or has the worker turn up for a shift whose other hours they missed. Payroll has to reopen that week first.
 - A statement works out what's earned by today's rules, even in a closed week. If that's not what was paid, nothing more is paid until payroll reopens the week.
 - The admin sets a starting wage but can't read anyone's pay. They hand out every token, though, so they have to be trusted.

@@ -40,9 +40,8 @@ pub fn check_open(edit tx: Tx, first: Date, last: Date?) {
   }
 }
 
-// A minute's cause depends on the clock up to this far from it. A break or the grace looks at the
-// time beside it, and turning up at the far end of its shift, or beyond the grace there, accepts
-// it.
+// A minute's cause depends on the clock up to this far from it. Turning up anywhere in its shift
+// accepts it, and whether that was only running over depends on up to a grace beyond.
 const clock_reach = span.longest_shift + most_tolerated_minutes
 
 fn closed_weeks_near(edit tx: Tx, altered: [Span]) -> List<Week> {
