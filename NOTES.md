@@ -14,6 +14,10 @@ There are none.
 8. A manager can't change my shift over a request of mine that a manager could still approve.
 9. Turning up for added hours protects me just as accepting them does.
 10. Time that I clock with no shift beside it is paid, and reaches payroll's list.
+11. Unless payroll decides it, a difference is settled only when I and a manager of its branch gave the same answer about those very minutes. Silence is never agreement.
+12. No explanation alters the wages for time that I clocked.
+13. What I said stays on record, and only I, payroll and that branch's managers can read it.
+14. Managers learn no wage or amount, nor how payroll settled anything.
 
 ## Other rules
 - Notice is the number of calendar days, in the chain's one time zone, from the change to the day that the minute falls on. So the two halves of an overnight shift can be in different tiers, and each is listed as its own difference.
@@ -26,19 +30,25 @@ There are none.
 - A request or a trade gives up the premium only on the minutes that it alters. It can't be approved once its shift has changed or the time has passed.
 - A pending request holds up only a manager's own changes, so another request or a trade can still be approved over it. It does so even while another shift is in its way. A change that's invalid, in the past or overlapping is refused for that first.
 - A trade needs no manager's approval, though a manager of either branch may decline one that's pending.
-- The daily limit goes by the chain's days. A request that's later declined or withdrawn still counts, and a call that has something else wrong with it is refused for that first.
+- The daily limit goes by the chain's days. A request that's later declined or withdrawn still counts, as does an answer that's replaced. A manager's explanations count toward nobody's limit. A call that has something else wrong with it is refused for that first.
 - Moving a shift between branches takes a manager of both. Otherwise one deletes it and the other creates it, which pays the same.
 - Time that has passed can't be rescheduled. So a shift that has begun can be shortened or extended, but not deleted.
-- A shift, a stretch that payroll adds, or a settlement is 24 hours at most, and dates are in the years 2000 to 2999.
+- A shift, a stretch that payroll adds, a settlement or an explanation is 24 hours at most, and dates are in the years 2000 to 2999.
 - Clocking in rounds down to the minute, and clocking out rounds up. A stretch that's still open is paid up to now.
 - The grace covers an unbroken difference only if all of it fits, even where it runs past midnight or into another week. Each day's part goes by that day's limit. The scheduled time that it's beside may be at any branch, and needn't have been worked.
-- Breaks are unpaid. Minutes in a break or the grace earn no premium, unless payroll settles them on a manager.
-- A difference that's settled on a manager is priced as an amendment on the day. A settlement lapses for minutes whose clocked place is then corrected.
+- Breaks are unpaid. Minutes in a break or the grace earn no premium, unless they're settled or agreed on a manager.
+- A difference that's settled or agreed on a manager is priced as an amendment on the day. A settlement or an answer lapses for minutes whose clocked place is then corrected, and stands again if that's corrected back.
+- Time that's clocked with no shift beside it leaves payroll's list as any other does, once the worker and a manager agree on it.
+- An answer stands if its minutes later become excused, as when an absence turns out to be a break. So the worker's `manager` or `clock` then disputes them, and a manager's answer waits for the worker's.
+- A manager has to run the branch when they answer or read the list. Their answer stands if they stop running it.
+- One call is one explanation, however many differences it covers. Its note is shown with each of them, so the managers of each one's branches can read it.
+- An explanation's week is the one that it starts in. One that runs on into the next gets `nothing_to_explain`, unless the first is closed.
+- A statement's differences aren't split by what was answered, as the list's items are.
 - A statement takes the rest of the week to go as it's scheduled, so it shows premiums that are still to come, but only wages for time clocked.
 - A statement shows a promised shift whole, with all of its stretches, if any of them has a part in its week. So a match across Sunday's midnight is in both weeks, though each minute is paid in one.
 - Wages and premiums are each rounded up to the cent, once a week. There's no overtime or tax.
 - Where a policy's tiers overlap, the best one is paid. Once any shift has been posted, a new policy can't begin sooner than the longest notice in it or in the one it replaces.
-- A week can be closed from an hour after it ends, or once Sunday's grace has run out if that's longer. Where Postgres's rules for the zone have it end later, closing also waits until half an hour after that, and answers `not_over` meanwhile. The week's clock, settlements, wages and policy are then fixed until payroll reopens it. Closing it again issues payslips for the difference, which may be negative.
+- A week can be closed from an hour after it ends, or once Sunday's grace has run out if that's longer. Where Postgres's rules for the zone have it end later, closing also waits until half an hour after that, and answers `not_over` meanwhile. The week's clock, settlements, explanations, wages and policy are then fixed until payroll reopens it. Closing it again issues payslips for the difference, which may be negative.
 - A correction beside a closed week is refused if it makes time there unexplained that wasn't already, as when it takes away the end of a break, or has the worker turn up for a shift whose other hours they missed. Payroll has to reopen that week first.
 - A statement works out what's earned by today's rules, even in a closed week. If that's not what was paid, nothing more is paid until payroll reopens the week.
 - The admin sets a starting wage but can't read anyone's pay. They hand out every token, though, so they have to be trusted.
