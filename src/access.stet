@@ -10,6 +10,9 @@ import server/db { Tx }
 import server/http { SignedIn, Staff }
 import server/tables
 import server/verbs
+import ./calendar
+import ./differences { Places }
+import ./span { Span }
 
 // ## Callers
 
@@ -132,9 +135,13 @@ fn branches_run_by(manager_id: Int) -> sql.Rows<Postings> {
   Postings.rows().where("manager_id = {manager_id}").read_only()
 }
 
+fn branch_ids_of(edit tx: Tx, manager_id: Int) -> List<Int> {
+  tx.all<Int>("select branch_id from {branches_run_by(manager_id)}")
+}
+
 // Fails with 403 unless the manager runs every one of the branches.
 pub fn check_runs(edit tx: Tx, manager_id: Int, branch_ids: [Int]) {
-  theirs = tx.all<Int>("select branch_id from {branches_run_by(manager_id)}")
+  theirs = branch_ids_of(edit tx, manager_id)
   if not branch_ids.all(id => theirs.has(id)) { fail error.forbidden() }
 }
 
@@ -299,15 +306,17 @@ pub fn payslips_seen_by(member: Member) -> sql.Rows<Payslips> {
   }
 }
 
-// Crew members whose pay the caller may see. Anything that pay is worked out from is read through
-// one.
+pub fn Member.sees_pay_of(self, worker_id: Int) -> Bool { @role == :payroll or @id == worker_id }
+
+// Crew members whose pay is worked out for the caller. Anything that it's worked out from is read
+// through one. The caller may see all of that, unless the scope comes from a Viewer.
 pub check PayScope { pub worker_ids: List<Int> }
 
 pub fn pay_of(edit tx: Tx, member: Member, worker_id: Int) -> PayScope {
   claim if succeeds { result.worker_ids == [worker_id] }
   claim if succeeds { member.role == :payroll or member.id == worker_id }
 
-  if member.role != :payroll and member.id != worker_id { fail error.forbidden() }
+  if not member.sees_pay_of(worker_id) { fail error.forbidden() }
   check_is_crew(edit tx, worker_id)
   PayScope { worker_ids: [worker_id] }
 }
@@ -316,12 +325,16 @@ pub fn pay_for_payroll(edit tx: Tx, payroll: Payroll, worker_id: Int) -> PayScop
   pay_of(edit tx, Member { id: payroll.id, role: :payroll }, worker_id)
 }
 
-// The next batch of the chain's crew, in order of id.
-pub fn crew_after(edit tx: Tx, _: Payroll, after_id: Int) -> PayScope {
+fn batch_of(edit tx: Tx, people: sql.Rows<Colleague>, after_id: Int) -> PayScope {
   worker_ids = tx.all<Int>("""
-    select id from {colleagues()} where role = {Role.crew} and id > {after_id} order by id limit 200
+    select id from {people} where role = {Role.crew} and id > {after_id} order by id limit 200
     """)
   PayScope { worker_ids }
+}
+
+// The next batch of the chain's crew, in order of id.
+pub fn crew_after(edit tx: Tx, _: Payroll, after_id: Int) -> PayScope {
+  batch_of(edit tx, colleagues(), after_id)
 }
 
 pub fn PayScope.settlements(self) -> sql.Rows<Settlements> {
@@ -346,4 +359,49 @@ pub fn PayScope.payslips(self) -> sql.Rows<Payslips> {
 
 pub fn PayScope.corrections(self) -> sql.Rows<Corrections> {
   Corrections.rows().where("worker_id = any({@worker_ids})").read_only()
+}
+
+// ## Unexplained differences
+
+// Someone who has a list of them, and the branches that they run.
+pub check Viewer { pub member: Member, branch_ids: List<Int> }
+
+pub Viewer is verbs.Caller<Text> {
+  checks = ["not admin"]
+  fn admit(take by: SignedIn<Text>, _given: (), edit tx: Tx) -> Viewer {
+    member = member_of(by)
+    if member.role == :admin { fail error.forbidden() }
+    Viewer { member, branch_ids: branch_ids_of(edit tx, member.id) }
+  }
+}
+
+pub fn Viewer.sees(self, worker_id: Int, places: Places) -> Bool {
+  @member.sees_pay_of(worker_id)
+    or @branch_ids.any(id => places.scheduled == :at(id) or places.actual == :at(id))
+}
+
+// Those who were ever scheduled at one of the branches during `week`, or clocked in there.
+fn crew_at(branch_ids: [Int], week: Span) -> sql.Rows<Colleague> {
+  (start, end) = (calendar.moment_of(week.start), calendar.moment_of(week.end))
+  colleagues().where("""
+    id in (
+      select worker_id from {Changes.rows()}
+      where new_branch_id = any({branch_ids})
+        and new_starts_at > {start - 1m * span.longest_shift} and new_starts_at < {end}
+      union
+      select worker_id from {Stretches.rows()}
+      where branch_id = any({branch_ids})
+        and (ends_at is null or ends_at > {start}) and starts_at < {end})
+    """)
+}
+
+// The next batch of the crew who may have a difference on the viewer's list, in order of id.
+pub fn Viewer.crew_after(self, edit tx: Tx, week: Span, after_id: Int) -> PayScope {
+  people = match @member.role {
+    :payroll => colleagues()
+    :manager => crew_at(@branch_ids, week)
+    :crew | :admin => colleagues().where("id = {@member.id}")
+  }
+
+  batch_of(edit tx, people, after_id)
 }

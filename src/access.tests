@@ -52,7 +52,6 @@ fn set_up_worker(name: Str) -> Customer {
       "/workers/:id/wage/:day",
       "/workers/:id/settlements",
       "POST /workers/:id/corrections",
-      "/weeks/:monday/unexplained",
       "/weeks/:monday/close",
       "/weeks/:monday/reopen",
     ],

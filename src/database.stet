@@ -414,5 +414,13 @@ pub Migrations is db.Schema {
       "index_request_by_start",
       "create index concurrently if not exists request_by_start on request (worker_id, new_starts_at)",
     ),
+    db.step(
+      "index_change_by_branch",
+      "create index concurrently if not exists change_by_branch on shift_change (new_branch_id, new_starts_at)",
+    ),
+    db.step(
+      "index_stretch_by_branch",
+      "create index concurrently if not exists stretch_by_branch on stretch (branch_id, ends_at)",
+    ),
   ]
 }

@@ -23,6 +23,7 @@ import ./shifts
 import ./statements
 import ./terms
 import ./timeclock
+import ./unexplained
 
 fn add_routes(edit router: http.Router<Text>) {
   accounts.add_routes(edit router)
@@ -33,6 +34,7 @@ fn add_routes(edit router: http.Router<Text>) {
   timeclock.add_routes(edit router)
   terms.add_routes(edit router)
   statements.add_routes(edit router)
+  unexplained.add_routes(edit router)
   settlements.add_routes(edit router)
   closing.add_routes(edit router)
   corrections.add_routes(edit router)

@@ -86,6 +86,17 @@ pub fn with_chain_at_16(scene: fn(Chain)) {
   })
 }
 
+// The same, but Max runs only North, and the scene is also given Eve, who runs East.
+pub fn with_three_branches(scene: fn(Chain, Person)) {
+  with_chain_at_16(chain => {
+    east = admin().post("/branches", `{"name":"East"}`).int_at("id")
+    eve = add_person("eve", "manager")
+    expect admin().put("/branches/{east}/managers/{eve.id}", "").status() == 204
+    expect admin().delete("/branches/{chain.south}/managers/{chain.max.id}").status() == 204
+    scene(chain, eve)
+  })
+}
+
 // Times are in March 2027 and in UTC, so "22 09:00" is nine o'clock on Monday the 22nd.
 pub fn stamp(when: Str) -> Text { "2027-03-{when.replace(" ", "T")}:00Z" }
 
@@ -152,6 +163,11 @@ pub fn earned(worker: Person, monday: Str) -> Pay {
 
 pub fn unexplained(chain: Chain, monday: Str) -> Reply {
   chain.pat.client.get("/weeks/2027-03-{monday}/unexplained")
+}
+
+// The person's own list, for the week of the 22nd.
+pub fn list_of(person: Person, query: Str = "") -> Reply {
+  person.client.get("/weeks/2027-03-22/unexplained{query}")
 }
 
 pub fn rule_on(payroll: Person, worker: Person, start: Str, end: Str, initiator: Str) -> Reply {

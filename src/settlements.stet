@@ -1,46 +1,19 @@
-// Payroll's list of unexplained differences, and its findings on who initiated them.
+// Payroll's findings on who initiated a difference.
 import error
 import json { Json }
-import time { Date }
-import server/db { Page, Tx }
+import server/db { Tx }
 import server/http
 import server/verbs { Verbs }
 import ./access { Payroll }
 import ./calendar
 import ./closing
 import ./promise { Initiator }
-import ./statements { DifferenceView }
 import ./timesheets { SettlementRow }
 
 pub fn add_routes(edit router: http.Router<Text>) {
   router.with(timesheets.limits(), group => {
-    group.query("GET /weeks/:monday/unexplained", list_unexplained)
     group.change("POST /workers/:id/settlements", settle)
   })
-}
-
-// A page ends with the batch of workers that brings it to this many differences.
-const full_page = 500
-
-data Paging is http.Query { after: Int = 0 }
-
-fn list_unexplained(
-  payroll: Payroll,
-  edit tx: Tx,
-  monday: Date,
-  paging: Paging,
-) -> Page<DifferenceView> {
-  week = calendar.chain().week_named(monday)
-  var items = List<DifferenceView>(), after = paging.after
-  while items.size < full_page {
-    sheets = timesheets.load(edit tx, access.crew_after(edit tx, payroll, after), week)
-    after = sheets.last()?.worker_id else return Page { items, next: none }
-    for sheet in sheets {
-      items += sheet.reckon().unexplained().map(each => statements.view_of(sheet.worker_id, each))
-    }
-  }
-
-  Page { items, next: "{after}" }
 }
 
 pub type Note = Text where 1 <= it.char_count() <= 1000

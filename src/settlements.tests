@@ -47,7 +47,6 @@ test "only payroll settles, and only where the clock and the schedule disagree" 
     expect rule_on(chain.pat, chain.ann, "22 09:00", "22 17:00", "worker").status() == 409
     expect rule_on(chain.pat, chain.bo, "22 21:59", "23 06:00", "worker").status() == 409
     expect rule_on(chain.max, chain.bo, "22 22:00", "23 06:00", "worker").status() == 403
-    expect chain.max.client.get("/weeks/2027-03-22/unexplained").status() == 403
     expect rule_on(chain.pat, chain.bo, "22 22:00", "23 06:00", "worker").status() == 204
     expect unexplained(chain, "22").int_at("items.size") == 0
   })

@@ -38,12 +38,12 @@ pub data DifferenceView {
   worked_branch_id: Int?,
   notice_days: Int?,
   premium_percent: Int,
-  hourly_cents: Int,
+  hourly_cents: Int??,  // It's left out for a manager.
 }
 
 pub DifferenceView is Json { writes_null = true }
 
-pub fn view_of(worker_id: Int, paid: PaidDifference) -> DifferenceView {
+pub fn view_of(reader: Member, worker_id: Int, paid: PaidDifference) -> DifferenceView {
   difference = paid.difference
   DifferenceView {
     worker_id,
@@ -59,7 +59,7 @@ pub fn view_of(worker_id: Int, paid: PaidDifference) -> DifferenceView {
     worked_branch_id: difference.places.actual.branch_id(),
     notice_days: difference.verdict.notice_days,
     premium_percent: difference.verdict.percent,
-    hourly_cents: paid.hourly_cents,
+    hourly_cents: if reader.sees_pay_of(worker_id) { some(some(paid.hourly_cents)) } else { none },
   }
 }
 
@@ -111,7 +111,7 @@ fn show_statement(member: Member, edit tx: Tx, monday: Date, id: Int) -> Stateme
     earned: reckoning.pay,
     paid: sheet.paid,
     matches: matches_in(sheet, timesheets.days_around(edit tx, sheet)),
-    differences: reckoning.differences.map(each => view_of(id, each)),
+    differences: reckoning.differences.map(each => view_of(member, id, each)),
     settlements: sheet.settlements,
   }
 }
