@@ -1,6 +1,7 @@
 // Compares one worker's day with what was posted, scheduled and clocked. The day is cut wherever
 // any of those starts or ends, so that one minute can speak for each piece.
 import time { DayNumber }
+import ./answers { Answered, Answers }
 import ./minutes {
   actual_at, excuse_at, is_excused_by_grace, is_in_break, is_listed, lasts, outlasts_grace,
   standing_at, total_percent, verdict_at, whereabouts_at,
@@ -13,11 +14,13 @@ import ./verdict { Excuse, Verdict }
 // Payroll's finding on a difference. It lapses for a minute whose clocked time is then corrected.
 pub data Settlement { span: Span, scheduled: Place, actual: Place, by: Initiator }
 
-// All that's known about a worker. Changes and settlements are in the order that they were made.
+// All that's known about a worker. Changes, settlements and answers are in the order that they were
+// made.
 pub data History {
   changes: List<Change> = [],
   worked: List<Slot> = [],
   settlements: List<Settlement> = [],
+  answered: List<Answered> = [],
   now: Minute,  // Later minutes are taken to go as they're scheduled.
 }
 
@@ -30,11 +33,13 @@ pub data Piece { span: Span, standing: Standing, actual: Place }
 pub data Places { posted: Place, promised: Place, scheduled: Place, actual: Place }
 pub data Difference { span: Span, places: Places, verdict: Verdict }
 
-// Whether `test` holds wherever a shift, a stretch or a settlement starts or ends, and now.
+// Whether `test` holds wherever a shift, a stretch, a settlement or an answer starts or ends, and
+// now.
 spec fn History.all_edges(self, test: fn(Minute) -> Bool) -> Bool {
   test(@now)
     and (every slot in @worked { test(slot.span.start) and test(slot.span.end) })
     and (every each in @settlements { test(each.span.start) and test(each.span.end) })
+    and (every each in @answered { test(each.span.start) and test(each.span.end) })
     and (every change in @changes {
       if change.before is some(shift) { test(shift.span.start) and test(shift.span.end) }
     })
@@ -56,6 +61,7 @@ fn History.edges(self) -> List<Minute> {
   var edges: List<Minute> = [@now]
   for slot in @worked { edges.extend([slot.span.start, slot.span.end]) }
   for each in @settlements { edges.extend([each.span.start, each.span.end]) }
+  for each in @answered { edges.extend([each.span.start, each.span.end]) }
   for change in @changes {
     if change.before is some(shift) { edges.extend([shift.span.start, shift.span.end]) }
     if change.after is some(shift) { edges.extend([shift.span.start, shift.span.end]) }
@@ -201,6 +207,14 @@ fn History.excuse(self, pieces: [Piece], at: Int, day: Day) -> Excuse {
   })
 
   if settled is some(settlement) { return :settled(settlement.by) }
+
+  said = Answers {
+    worker: answers.latest(@answered, :worker, piece.span.start, piece.whereabouts())?.answer,
+    manager: answers.latest(@answered, :manager, piece.span.start, piece.whereabouts())?.answer,
+  }
+
+  if said.agreement() is some(initiator) { return :agreed(initiator) }
+  if said.is_dispute() { return :disputed }
   if piece.actual == :off and @is_break(piece.span, day) { return :meal_break }
   if @is_in_grace(pieces, at, day) { :grace } else { :nothing }
 }

@@ -1,3 +1,4 @@
+import ./answers { Answer, Side }
 import ./example { amended, at, hours, north, posted, south, today, whole_day }
 import ./policy { Kind }
 import ./verdict { Cause }
@@ -117,4 +118,63 @@ test "the grace goes by tomorrow's schedule as it was left tomorrow" {
   }
 
   expect summary(history) == [(2, :cut, :grace)]
+}
+
+// ## Answers
+
+// An answer about time that was scheduled at North, and not worked.
+fn about_absence(side: Side, answer: Answer, start: Minute, end: Minute) -> Answered {
+  Answered { span: Span { start, end }, scheduled: :at(north), actual: :off, side, answer }
+}
+
+// The cause of a day's one absence, which is `unanswered` while nobody answers.
+fn cause_after(unanswered: Cause, worker: Answer?, manager: Answer?) -> Cause {
+  var history = match unanswered {
+    :meal_break => nine_to_five([hours(9, 12), clocked(at(12, 30), at(17))])
+    :grace => nine_to_five([clocked(at(9), at(16, 57))])
+    :not_accepted => History { changes: [amended(1, none, hours(9, 17))], now: at(48) }
+    else => nine_to_five([])
+  }
+
+  for (side, said) in [(Side.worker, worker), (Side.manager, manager)] {
+    if said is some(answer) {
+      // Only the latest stands.
+      for each in [Answer.clock, answer] {
+        history.answered.push(about_absence(side, each, at(9), at(17)))
+      }
+    }
+  }
+
+  history.differences_on(whole_day())[0].verdict.cause
+}
+
+test "every pair of answers, for time that's unexplained or excused" {
+  was = each(Cause.unexplained, Cause.meal_break, Cause.grace, Cause.not_accepted)
+  choices: List<Answer?> = [none, :manager, :worker, :clock]
+
+  // There's a row for each of the worker's choices, and a column for each of the manager's.
+  expected: List<List<Cause>> = [
+    [was, was, was, was],
+    [:unexplained, :agreed_on_manager, :unexplained, :unexplained],
+    [was, was, :agreed_on_worker, was],
+    [:unexplained, :unexplained, :unexplained, :unexplained],
+  ]
+  expect choices.map(worker => choices.map(manager => cause_after(was, worker, manager)))
+    == expected
+}
+
+test "an agreement is only for the minutes that both answered, and payroll overrules it" {
+  var history = nine_to_five([hours(9, 15)])
+  history.answered = [
+    about_absence(:worker, :manager, at(15), at(16, 57)),
+    about_absence(:manager, :manager, at(15, 2), at(17)),
+  ]
+  expect summary(history)
+    == [(2, :cut, :unexplained), (115, :cut, :agreed_on_manager), (3, :cut, :unexplained)]
+
+  history.settlements = [
+    Settlement { span: hours(15, 16).span, scheduled: :at(north), actual: :off, by: :worker },
+  ]
+  history.worked.push(hours(16, 17, south))
+  expect summary(history) == [(60, :cut, :settled_on_worker), (60, :moved, :unexplained)]
 }

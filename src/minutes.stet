@@ -1,5 +1,6 @@
 // What each minute of a day comes to, taken alone. This is never built. differences.stet works on
 // whole pieces of a day, and is proved to agree with it, so the two mustn't share their code.
+import ./answers { Answer, Side }
 import ./differences { Day, Difference, History, Places }
 import ./promise { Standing, Target, replayed }
 import ./span { Place, Span }
@@ -74,7 +75,19 @@ pub spec fn is_excused_by_grace(history: History, day: Day, minute: Int) -> Bool
     and (whereabouts_at(history, day, minute).0 != :off or is_beside_schedule(history, day, minute))
 }
 
+// The side's latest answer, of those that saw the clock and the schedule as they are.
+pub spec fn answer_at(history: History, day: Day, minute: Int, side: Side) -> Answer? {
+  (scheduled, actual) = whereabouts_at(history, day, minute)
+  history.answered.last_where(each => {
+    each.span.has(minute)
+      and each.side == side
+      and each.scheduled == scheduled
+      and each.actual == actual
+  })?.answer
+}
+
 // Payroll's latest finding comes first, if the clock and the schedule are still as it saw them.
+// Then comes an agreement, and then the worker's dispute.
 pub spec fn excuse_at(history: History, day: Day, minute: Int) -> Excuse {
   opaque
   (scheduled, actual) = whereabouts_at(history, day, minute)
@@ -83,6 +96,12 @@ pub spec fn excuse_at(history: History, day: Day, minute: Int) -> Excuse {
   })
 
   if settled is some(settlement) { return :settled(settlement.by) }
+
+  worker_says = answer_at(history, day, minute, :worker)
+  manager_says = answer_at(history, day, minute, :manager)
+  if worker_says == :manager and manager_says == :manager { return :agreed(:manager) }
+  if worker_says == :worker and manager_says == :worker { return :agreed(:worker) }
+  if worker_says == :manager or worker_says == :clock { return :disputed }
   if actual == :off and is_in_break(history, day, minute) { return :meal_break }
   if is_excused_by_grace(history, day, minute) { :grace } else { :nothing }
 }
@@ -142,7 +161,7 @@ pub spec fn is_listed(history: History, day: Day, differences: [Difference], end
 }
 
 // However short it is, time on the clock with no shift in it or beside it is on payroll's list
-// until they settle it.
+// until they settle it, or the worker and a manager agree on it.
 pub proof fn time_with_no_shift_is_listed(history: History, day: Day, clocked: Span, minute: Int) {
   spec place = actual_at(history, day, minute)
 
@@ -154,6 +173,11 @@ pub proof fn time_with_no_shift_is_listed(history: History, day: Day, clocked: S
   }
 
   require not history.settlements.any(each => each.span.has(minute))
+
+  spec worker_says = answer_at(history, day, minute, :worker)
+
+  require worker_says is none | some(:clock)
+    or worker_says != answer_at(history, day, minute, :manager)
 
   claim verdict_at(history, day, minute)?.cause == :unexplained
 }

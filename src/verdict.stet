@@ -11,6 +11,8 @@ pub table Cause      | initiator: Initiator? {
   not_accepted       | :worker  // Added hours, which the worker neither accepted nor worked.
   settled_on_manager | :manager
   settled_on_worker  | :worker
+  agreed_on_manager  | :manager
+  agreed_on_worker   | :worker
   grace              | none
   meal_break         | none
   unexplained        | none
@@ -19,7 +21,7 @@ pub table Cause      | initiator: Initiator? {
 pub Cause is Json
 
 // What's known about a minute in which the clock and the schedule disagree.
-pub type Excuse = settled(Initiator) | grace | meal_break | nothing
+pub type Excuse = settled(Initiator) | agreed(Initiator) | disputed | grace | meal_break | nothing
 
 pub data Verdict { cause: Cause, kind: Kind, notice_days: Int? = none, percent: Percent = 0 }
 
@@ -27,6 +29,13 @@ pub data Verdict { cause: Cause, kind: Kind, notice_days: Int? = none, percent: 
 // worked, and count as promised if they're taken away again.
 pub fn expected(standing: Standing, actual: Place) -> Place {
   if actual == :off and standing.promised == :off { standing.accepted } else { standing.promised }
+}
+
+// This pays what an amendment on the day would have paid.
+fn on_manager(cause: Cause, kind: Kind, was: Place, actual: Place, policy: Policy) -> Verdict {
+  if was == actual { return Verdict { cause, kind } }
+  amended = kind_of(was, actual)
+  Verdict { cause, kind: amended, notice_days: 0, percent: policy.percent(amended, 0) }
 }
 
 // Returns none if the minute went as it was posted.
@@ -62,20 +71,23 @@ pub fn judge(
     (result?.cause == :unexplained) == (standing.promised != :off or standing.accepted != :off)
   }
 
+  // And any time that the worker disputes, whatever excuse it had.
+  claim if actual != standing.scheduled() and excuse == :disputed { result?.cause == :unexplained }
+
   // Added time that's withdrawn earns a cut's premium if it was accepted, and otherwise nothing.
   claim if standing.removal is some(removal) and standing.promised == :off and actual == :off {
     percent_of(result)
       == if standing.accepted == :off { 0 } else { policy.percent(:cut, day - removal.on) }
   }
 
-  // Off the schedule, only payroll's finding against a manager earns anything.
-  claim if actual != standing.scheduled() and excuse != :settled(:manager) {
+  // Off the schedule, only what's settled or agreed on a manager earns anything.
+  claim if actual != standing.scheduled() and excuse is not :settled(:manager) | :agreed(:manager) {
     percent_of(result) == 0
   }
 
   claim if actual != standing.scheduled()
       and actual != standing.promised
-      and excuse == :settled(:manager) {
+      and excuse is :settled(:manager) | :agreed(:manager) {
     percent_of(result) == policy.percent(kind_of(standing.promised, actual), 0)
   }
 
@@ -93,15 +105,11 @@ pub fn judge(
 
   kind = kind_of(standing.scheduled(), actual)
   match excuse {
-    // This pays what an amendment on the day would have paid.
-    :settled(:manager) if was != actual => Verdict {
-      cause: :settled_on_manager,
-      kind: kind_of(was, actual),
-      notice_days: 0,
-      percent: policy.percent(kind_of(was, actual), 0),
-    }
-    :settled(:manager) => Verdict { cause: :settled_on_manager, kind }
+    :settled(:manager) => on_manager(:settled_on_manager, kind, was, actual, policy)
+    :agreed(:manager) => on_manager(:agreed_on_manager, kind, was, actual, policy)
     :settled(:worker) => Verdict { cause: :settled_on_worker, kind }
+    :agreed(:worker) => Verdict { cause: :agreed_on_worker, kind }
+    :disputed => Verdict { cause: :unexplained, kind }
     _ if was == :off and actual == :off => Verdict { cause: :not_accepted, kind }
     :grace => Verdict { cause: :grace, kind }
     :meal_break => Verdict { cause: :meal_break, kind }
@@ -113,8 +121,8 @@ spec fn percent_of(verdict: Verdict?) -> Int { verdict?.percent else 0 }
 
 // ## What holds for any history
 
-// A minute that the worker last changed themselves earns nothing, unless payroll finds that a
-// manager then overruled it. The request leaves every other minute as it was.
+// A minute that the worker last changed themselves earns nothing, unless it's settled or agreed
+// that a manager then overruled it. The request leaves every other minute as it was.
 pub proof fn a_request_earns_nothing(
   earlier: [Change],
   request: Change,
@@ -124,7 +132,7 @@ pub proof fn a_request_earns_nothing(
   policy: Policy,
 ) {
   require request.by == :worker and request.made_on <= target.day
-  require excuse != :settled(:manager)
+  require excuse is not :settled(:manager) | :agreed(:manager)
 
   claim if place_in(request.before, target.minute) == place_in(request.after, target.minute) {
     replayed(earlier + [request], target) == replayed(earlier, target)
