@@ -12,4 +12,5 @@ limits src/main.stet
   only src/rations may use src/access.rations_of
   only src/closing may use src/access.weeks_for_payroll, src/access.payslips_to_issue
   only src/unexplained may use src/access.Viewer.crew_after
+  only src/explanations may use src/access.Explainer.scope
   nobody may use db.unchecked

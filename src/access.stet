@@ -13,6 +13,7 @@ import server/verbs
 import ./calendar
 import ./differences { Places }
 import ./span { Span }
+import ./timesheets { AnswerRow }
 
 // ## Callers
 
@@ -226,7 +227,7 @@ pub fn requests_of(member: Member) -> sql.Writable<Requests, sql.Everyone> {
   }
 }
 
-// How many requests and trades each worker has made on each day.
+// How many requests, trades and explanations each worker has made on each day.
 pub type Rations {}
 Rations is tables.Shared { name = "ration" }
 
@@ -287,6 +288,20 @@ pub fn settlements_for_payroll(_: Payroll) -> sql.Writable<Settlements, sql.Ever
   Settlements.rows()
 }
 
+pub type Explanations {}
+Explanations is tables.Shared { name = "explanation" }
+
+// An explanation has a part for each difference that it covered.
+pub type Parts {}
+Parts is tables.Shared { name = "explanation_part" }
+
+pub fn explanations_to_record(caller: Explainer) -> sql.Writable<Explanations, sql.Everyone> {
+  Explanations.rows()
+    .restrict_to("worker_id = {caller.worker_id} and made_by = {caller.viewer.member.id}")
+}
+
+pub fn parts_to_record(_: Explainer) -> sql.Writable<Parts, sql.Everyone> { Parts.rows() }
+
 pub type Weeks {}
 Weeks is tables.Shared { name = "week" }
 
@@ -309,7 +324,8 @@ pub fn payslips_seen_by(member: Member) -> sql.Rows<Payslips> {
 pub fn Member.sees_pay_of(self, worker_id: Int) -> Bool { @role == :payroll or @id == worker_id }
 
 // Crew members whose pay is worked out for the caller. Anything that it's worked out from is read
-// through one. The caller may see all of that, unless the scope comes from a Viewer.
+// through one. The caller may see all of that, unless the scope comes from a Viewer or an
+// Explainer.
 pub check PayScope { pub worker_ids: List<Int> }
 
 pub fn pay_of(edit tx: Tx, member: Member, worker_id: Int) -> PayScope {
@@ -341,6 +357,21 @@ pub fn PayScope.settlements(self) -> sql.Rows<Settlements> {
   Settlements.rows().where("worker_id = any({@worker_ids})").read_only()
 }
 
+pub fn PayScope.explanations(self) -> sql.Rows<Explanations> {
+  Explanations.rows().where("worker_id = any({@worker_ids})").read_only()
+}
+
+// The parts of the week's explanations.
+pub fn PayScope.answers(self, week: Span) -> sql.Rows<AnswerRow> {
+  """
+    select worker_id, explanation_id, made_by, answer,
+      part.starts_at, part.ends_at, scheduled_branch_id, worked_branch_id
+    from {@explanations()} whole join {Parts.rows()} part on part.explanation_id = whole.id
+    where whole.starts_at >= {calendar.moment_of(week.start)}
+      and whole.starts_at < {calendar.moment_of(week.end)}
+    """
+}
+
 pub fn PayScope.changes(self) -> sql.Rows<Changes> {
   Changes.rows().where("worker_id = any({@worker_ids})").read_only()
 }
@@ -369,10 +400,13 @@ pub check Viewer { pub member: Member, branch_ids: List<Int> }
 pub Viewer is verbs.Caller<Text> {
   checks = ["not admin"]
   fn admit(take by: SignedIn<Text>, _given: (), edit tx: Tx) -> Viewer {
-    member = member_of(by)
-    if member.role == :admin { fail error.forbidden() }
-    Viewer { member, branch_ids: branch_ids_of(edit tx, member.id) }
+    viewer_of(edit tx, member_of(by))
   }
+}
+
+fn viewer_of(edit tx: Tx, member: Member) -> Viewer {
+  if member.role == :admin { fail error.forbidden() }
+  Viewer { member, branch_ids: branch_ids_of(edit tx, member.id) }
 }
 
 pub fn Viewer.sees(self, worker_id: Int, places: Places) -> Bool {
@@ -405,3 +439,23 @@ pub fn Viewer.crew_after(self, edit tx: Tx, week: Span, after_id: Int) -> PaySco
 
   batch_of(edit tx, people, after_id)
 }
+
+// The worker that the path names, or a manager.
+pub check Explainer { pub viewer: Viewer, pub worker_id: Int }
+
+data OfWorker { id: Int }
+
+pub Explainer is verbs.Caller<Text> {
+  checks = ["the worker or a manager"]
+  fn admit(take by: SignedIn<Text>, given: OfWorker, edit tx: Tx) -> Explainer {
+    member = member_of(by)
+    is_the_worker = member.role == :crew and member.id == given.id
+    if not is_the_worker and member.role != :manager { fail error.forbidden() }
+    check_is_crew(edit tx, given.id)
+    Explainer { viewer: viewer_of(edit tx, member), worker_id: given.id }
+  }
+}
+
+pub fn Explainer.is_the_worker(self) -> Bool { @viewer.member.id == @worker_id }
+
+pub fn Explainer.scope(self) -> PayScope { PayScope { worker_ids: [@worker_id] } }

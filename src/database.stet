@@ -422,5 +422,28 @@ pub Migrations is db.Schema {
       "index_stretch_by_branch",
       "create index concurrently if not exists stretch_by_branch on stretch (branch_id, ends_at)",
     ),
+    // An older build would close a week over a worker's dispute, so it must not start.
+    db.step(
+      "create_explanation",
+      """
+        create table explanation (
+          id bigserial primary key,
+          worker_id bigint not null references account,
+          starts_at timestamptz not null,
+          ends_at timestamptz not null check (ends_at > starts_at),
+          answer text not null,
+          note text not null,
+          made_by bigint not null references account,
+          made_at timestamptz not null);
+        create index on explanation (worker_id, starts_at);
+        create table explanation_part (
+          explanation_id bigint not null references explanation,
+          starts_at timestamptz not null,
+          ends_at timestamptz not null check (ends_at > starts_at),
+          scheduled_branch_id bigint references branch,
+          worked_branch_id bigint references branch,
+          primary key (explanation_id, starts_at))
+        """,
+    ).block_rollback(),
   ]
 }

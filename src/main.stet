@@ -17,6 +17,7 @@ import ./changes
 import ./closing
 import ./corrections
 import ./database
+import ./explanations
 import ./requests
 import ./settlements
 import ./shifts
@@ -35,6 +36,7 @@ fn add_routes(edit router: http.Router<Text>) {
   terms.add_routes(edit router)
   statements.add_routes(edit router)
   unexplained.add_routes(edit router)
+  explanations.add_routes(edit router)
   settlements.add_routes(edit router)
   closing.add_routes(edit router)
   corrections.add_routes(edit router)

@@ -1,5 +1,5 @@
-// Each request or trade can add a change, and a week's closing has to go through all of those. So a
-// worker gets only so many a day, and can't hold up the chain's pay.
+// Each request or trade can add a change, and a week's closing has to go through all of those, and
+// every explanation. So a worker gets only so many a day, and can't hold up the chain's pay.
 import error
 import time { Date }
 import server/db { Tx }
@@ -19,7 +19,7 @@ pub fn spend(edit tx: Tx, worker_id: Int) {
   if used > daily_limit {
     fail error.new(
       429,
-      "You may make {daily_limit} requests and trades a day.",
+      "You may make {daily_limit} requests, trades and explanations a day.",
       code: "daily_limit",
     )
   }

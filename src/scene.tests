@@ -175,6 +175,11 @@ pub fn rule_on(payroll: Person, worker: Person, start: Str, end: Str, initiator:
   payroll.client.post("/workers/{worker.id}/settlements", body)
 }
 
+pub fn say(person: Person, worker: Person, start: Str, end: Str, said: Str) -> Reply {
+  body = times(start, end).put("answer", said).put("note", "it was {said}").finish()
+  person.client.post("/workers/{worker.id}/explanations", body)
+}
+
 pub fn close_week(payroll: Person, monday: Str) -> Reply {
   payroll.client.post("/weeks/2027-03-{monday}/close", "")
 }

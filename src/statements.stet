@@ -7,6 +7,7 @@ import server/verbs { Verbs }
 import ./access { Member }
 import ./calendar { Week }
 import ./differences { Day }
+import ./explanations { Explanation }
 import ./hours { Hours }
 import ./matching
 import ./pay { PaidDifference, Pay }
@@ -101,6 +102,7 @@ data Statement is Json {
   matches: Matches,
   differences: List<DifferenceView>,
   settlements: List<SettlementRow>,
+  explanations: List<Explanation>,
 }
 
 fn show_statement(member: Member, edit tx: Tx, monday: Date, id: Int) -> Statement {
@@ -113,5 +115,6 @@ fn show_statement(member: Member, edit tx: Tx, monday: Date, id: Int) -> Stateme
     matches: matches_in(sheet, timesheets.days_around(edit tx, sheet)),
     differences: reckoning.differences.map(each => view_of(member, id, each)),
     settlements: sheet.settlements,
+    explanations: explanations.in_week(edit tx, scope, sheet.week),
   }
 }

@@ -5,6 +5,7 @@ import time { Date, DayNumber }
 import server/db { Tx }
 import server/http
 import ./access { PayScope }
+import ./answers { Answer, Answered }
 import ./calendar { Calendar, Week }
 import ./changes { ChangeRow }
 import ./differences { Day, History, Settlement }
@@ -39,6 +40,29 @@ fn SettlementRow.settlement(self) -> Settlement {
     scheduled: span.place_of(@scheduled_branch_id),
     actual: span.place_of(@worked_branch_id),
     by: @initiator,
+  }
+}
+
+pub data AnswerRow {
+  worker_id: Int,
+  explanation_id: Int,
+  made_by: Int,
+  answer: Answer,
+  starts_at: Moment,
+  ends_at: Moment,
+  scheduled_branch_id: Int?,
+  worked_branch_id: Int?,
+}
+
+pub AnswerRow is Row
+
+fn AnswerRow.answered(self) -> Answered {
+  Answered {
+    span: calendar.span_of(@starts_at, @ends_at),
+    scheduled: span.place_of(@scheduled_branch_id),
+    actual: span.place_of(@worked_branch_id),
+    side: if @made_by == @worker_id { :worker } else { :manager },
+    answer: @answer,
   }
 }
 
@@ -138,6 +162,8 @@ pub fn load(edit tx: Tx, scope: PayScope, week: Week) -> List<Timesheet> {
     order by id
     """)
     .group_by(row => row.worker_id)
+  answered = tx.all<AnswerRow>("select * from {scope.answers(week.span)} order by explanation_id")
+    .group_by(row => row.worker_id)
   paid = tx.all<Paid>("""
     select worker_id, sum(worked_minutes)::bigint as worked_minutes,
       sum(wage_cents)::bigint as wage_cents, sum(premium_cents)::bigint as premium_cents
@@ -151,6 +177,7 @@ pub fn load(edit tx: Tx, scope: PayScope, week: Week) -> List<Timesheet> {
       changes: rows_of(changed, worker_id).map(row => change_of(row, chain)),
       worked: rows_of(clocked, worker_id).map(stretch => stretch.slot(now)),
       settlements: settlements.map(row => row.settlement()),
+      answered: rows_of(answered, worker_id).map(row => row.answered()),
       now,
     }
 
