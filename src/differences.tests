@@ -124,7 +124,14 @@ test "the grace goes by tomorrow's schedule as it was left tomorrow" {
 
 // An answer about time that was scheduled at North, and not worked.
 fn about_absence(side: Side, answer: Answer, start: Minute, end: Minute) -> Answered {
-  Answered { span: Span { start, end }, scheduled: :at(north), actual: :off, side, answer }
+  Answered {
+    explanation_id: 0,
+    span: Span { start, end },
+    scheduled: :at(north),
+    actual: :off,
+    side,
+    answer,
+  }
 }
 
 // The cause of a day's one absence, which is `unanswered` while nobody answers.

@@ -1,6 +1,7 @@
 // The worker and a manager each say who initiated a difference. Every explanation is kept as it was
 // made, and what stands is worked out from them whenever a timesheet is read.
 import error
+import format
 import json { Json }
 import sql { Row }
 import server/db { Tx }
@@ -22,21 +23,25 @@ pub fn add_routes(edit router: http.Router<Text>) {
   })
 }
 
-pub data Explanation {
-  starts_at: Moment,
-  ends_at: Moment,
-  answer: Answer,
-  note: Text,
-  by: Int,
-  at: Moment,
-}
+pub data Said { answer: Answer, note: Text, by: Int, at: Moment }
+pub Said is Json
 
-pub Explanation is Json
-
-pub Explanation is Row {
+pub Said is Row {
   by as "made_by"
   at as "made_at"
 }
+
+data Numbered is Row { id: Int, said: Said }
+
+pub fn said_in(edit tx: Tx, scope: PayScope, ids: [Int]) -> Map<Int, Said> {
+  if ids.is_empty() { return Map() }
+  rows = tx.all<Numbered>("select * from {scope.explanations()} where id = any({ids})")
+  Map.of(rows, each => (each.id, each.said))
+}
+
+pub data Explanation { starts_at: Moment, ends_at: Moment, said: format.Flat<Said> }
+pub Explanation is Json
+pub Explanation is Row
 
 // Oldest first, with those that were replaced or have lapsed.
 pub fn in_week(edit tx: Tx, scope: PayScope, week: Week) -> List<Explanation> {

@@ -58,6 +58,7 @@ pub AnswerRow is Row
 
 fn AnswerRow.answered(self) -> Answered {
   Answered {
+    explanation_id: @explanation_id,
     span: calendar.span_of(@starts_at, @ends_at),
     scheduled: span.place_of(@scheduled_branch_id),
     actual: span.place_of(@worked_branch_id),

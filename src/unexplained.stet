@@ -1,11 +1,17 @@
 // The list of a week's unexplained differences. Payroll has all of them, the crew their own, and a
 // manager those of their branches.
+import format
+import json { Json }
 import time { Date }
 import server/db { Page, Tx }
 import server/http
 import server/verbs { Verbs }
-import ./access { Viewer }
+import ./access { PayScope, Viewer }
+import ./answers { Run, WaitingFor }
 import ./calendar
+import ./differences { Difference }
+import ./explanations { Said }
+import ./pay { PaidDifference }
 import ./statements { DifferenceView }
 import ./timesheets { Timesheet }
 
@@ -15,30 +21,63 @@ pub fn add_routes(edit router: http.Router<Text>) {
   })
 }
 
-fn items_of(sheet: Timesheet, viewer: Viewer) -> List<DifferenceView> {
-  sheet.reckon()
-    .unexplained()
-    .filter(paid => viewer.sees(sheet.worker_id, paid.difference.places))
-    .map(paid => statements.view_of(viewer.member, sheet.worker_id, paid))
+data Item {
+  difference: format.Flat<DifferenceView>,
+  worker_says: Said?,
+  manager_says: Said?,
+  waiting_for: WaitingFor,
+}
+
+Item is Json { writes_null = true }
+
+// The worker's differences that the viewer may see, cut wherever the answers change.
+fn runs_of(sheet: Timesheet, viewer: Viewer) -> List<(PaidDifference, Run)> {
+  var found = List<(PaidDifference, Run)>()
+  for paid in sheet.reckon().unexplained() {
+    Difference { span, places, .. } = paid.difference
+    if not viewer.sees(sheet.worker_id, places) { continue }
+    for run in answers.runs_in(sheet.history.answered, span, (places.scheduled, places.actual)) {
+      difference = Difference { ..paid.difference, span: run.span }
+      found.push((PaidDifference { ..paid, difference }, run))
+    }
+  }
+
+  found
+}
+
+fn items_of(
+  edit tx: Tx,
+  viewer: Viewer,
+  scope: PayScope,
+  sheet: Timesheet,
+  wanted: WaitingFor?,
+) -> List<Item> {
+  runs = runs_of(sheet, viewer).filter(((_, run)) => wanted is none or run.waiting_for == wanted)
+  ids = runs.flat_map(((_, run)) => [run.by_worker, run.by_manager].filter_map(id => id))
+  said = explanations.said_in(edit tx, scope, ids)
+  runs.map(((paid, run)) => Item {
+    difference: format.Flat(statements.view_of(viewer.member, sheet.worker_id, paid)),
+    worker_says: run.by_worker.map(id => copy said[id]),
+    manager_says: run.by_manager.map(id => copy said[id]),
+    waiting_for: run.waiting_for,
+  })
 }
 
 // A page ends with the batch of workers that brings it to this many differences.
 const full_page = 500
 
-data Paging is http.Query { after: Int = 0 }
+data Filter is http.Query { after: Int = 0, waiting_for: WaitingFor? = none }
 
-fn list_unexplained(
-  viewer: Viewer,
-  edit tx: Tx,
-  monday: Date,
-  paging: Paging,
-) -> Page<DifferenceView> {
+fn list_unexplained(viewer: Viewer, edit tx: Tx, monday: Date, filter: Filter) -> Page<Item> {
   week = calendar.chain().week_named(monday)
-  var items = List<DifferenceView>(), after = paging.after
+  var items = List<Item>(), after = filter.after
   while items.size < full_page {
-    sheets = timesheets.load(edit tx, viewer.crew_after(edit tx, week.span, after), week)
+    scope = viewer.crew_after(edit tx, week.span, after)
+    sheets = timesheets.load(edit tx, scope, week)
     after = sheets.last()?.worker_id else return Page { items, next: none }
-    for sheet in sheets { items += items_of(sheet, viewer) }
+    for sheet in sheets {
+      items += items_of(edit tx, viewer, scope, sheet, filter.waiting_for)
+    }
   }
 
   Page { items, next: "{after}" }
