@@ -445,5 +445,18 @@ pub Migrations is db.Schema {
           primary key (explanation_id, starts_at))
         """,
     ).block_rollback(),
+    db_rules.on_update("explanation_is_final", "explanation", "false"),
+    db_rules.on_delete("explanation_is_kept", "explanation", "false"),
+    db_rules.on_update("part_is_final", "explanation_part", "false"),
+    db_rules.on_delete("part_is_kept", "explanation_part", "false"),
+    db.step(
+      "fix_closed_explanations",
+      """
+        create constraint trigger closed_week_gains_no_explanation after insert on explanation
+          initially deferred for each row execute function check_span_is_open();
+        create constraint trigger closed_week_gains_no_part after insert on explanation_part
+          initially deferred for each row execute function check_span_is_open()
+        """,
+    ),
   ]
 }

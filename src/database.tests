@@ -4,14 +4,14 @@ import sql
 import server/scenarios { move_clock }
 import ./scene {
   Chain, add_person, admin, close_week, earned, fake_keys, go_to, is_refused, punch_in, rule_on,
-  with_chain, with_chain_in, work,
+  say, with_chain, with_chain_in, work,
 }
 
 with scenarios
 with Keys, KeyChecks = fake_keys()
 
-// Ann has a stretch, a settlement, a wage and a policy in the week of the 8th, which is closed. She
-// has another of each in the week after.
+// Ann has a stretch, an explanation, a settlement, a wage and a policy in the week of the 8th,
+// which is closed. She has another of each in the week after.
 fn with_closed_week(scene: fn(Chain)) {
   with_chain(chain => {
     for day in ["09", "16"] {
@@ -20,6 +20,7 @@ fn with_closed_week(scene: fn(Chain)) {
       wage = "/workers/{chain.ann.id}/wage/2027-03-{day}"
       expect chain.pat.client.put(wage, `{"hourly_cents":1500}`).status() == 204
       work([chain.ann], chain.north, "{day} 09:00", "{day} 17:00")
+      expect say(chain.ann, chain.ann, "{day} 09:00", "{day} 17:00", "clock").status() == 204
       expect rule_on(chain.pat, chain.ann, "{day} 09:00", "{day} 17:00", "manager").status() == 204
     }
 
@@ -55,6 +56,11 @@ fn alterations(chain: Chain) -> List<Sql> {
     "update settlement set ends_at = ends_at - interval '1 minute' where id = 1",
     "update settlement set starts_at = '2027-03-14 23:59Z' where id = 2",
     "delete from settlement where id = 1",
+    """
+      insert into explanation (worker_id, starts_at, ends_at, answer, note, made_by, made_at)
+      values ({chain.ann.id}, '2027-03-09 09:00Z', '2027-03-09 10:00Z', 'worker', '', {chain.max.id}, now())
+      """,
+    "insert into explanation_part values (1, '2027-03-09 10:00Z', '2027-03-09 11:00Z')",
     "insert into wage values ({chain.ann.id}, '2027-03-14', 1)",
     "insert into wage values ({chain.bo.id}, '2027-02-01', 1)",
     "update wage set hourly_cents = 1 where from_day = '0001-01-01'",
@@ -67,7 +73,7 @@ fn alterations(chain: Chain) -> List<Sql> {
   ]
 }
 
-test "the database keeps a closed week's clock, settlements, wages and policy fixed" {
+test "the database keeps a closed week's clock, settlements, explanations, wages and policy fixed" {
   with_closed_week(chain => {
     for statement in alterations(chain) { expect is_refused(statement) }
     expect is_refused("update chain set time_zone = 'Asia/Tokyo'")
@@ -80,6 +86,23 @@ test "the database allows each of those alterations once the week is reopened" {
   with_closed_week(chain => {
     expect chain.pat.client.post("/weeks/2027-03-08/reopen", "").status() == 204
     expect not is_refused(alterations(chain)[each(0..alterations(chain).size)])
+  })
+}
+
+test "the database never lets an explanation be altered or removed, even in an open week" {
+  with_closed_week(_ => {
+    expect is_refused("update explanation set note = 'unsaid' where id = 2")
+    expect is_refused(
+      "update explanation_part set worked_branch_id = null where explanation_id = 2"
+    )
+    expect is_refused("delete from explanation_part where explanation_id = 2")
+
+    // This one has no part, whose key would keep it anyway.
+    expect not is_refused("""
+      insert into explanation (id, worker_id, starts_at, ends_at, answer, note, made_by, made_at)
+      select 3, worker_id, starts_at, ends_at, answer, note, made_by, made_at from explanation where id = 2
+      """)
+    expect is_refused("delete from explanation where id = 3")
   })
 }
 

@@ -1,5 +1,6 @@
 // Ann and Bo earn $16 an hour. Max runs North, Sue runs South, and Eve runs East.
 import keys { KeyChecks }
+import tasks
 import server/scenarios
 import ./scene {
   Chain, Person, admin, close_week, earned, fake_keys, go_to, list_of, publish, rule_on, say,
@@ -258,5 +259,50 @@ test "a closed week's grace is disputed once it's reopened, within the day's 100
     expect say(max, bo, "22 08:55", "22 09:00", "manager").status() == 204
     expect premium(bo) == 67
     expect scene.ask(bo, none, extra).status() == if requests == 99 { 429 } else { 201 }
+  })
+}
+
+// ## Calls at the same time
+
+test "when a dispute races a closing, just one of them goes through" {
+  with_ann_clocking([("09:00", "12:00"), ("12:30", "17:00")], chain => {
+    closer = each(0, 1)
+    statuses = tasks.map_index(2, i => {
+      if i == closer { return "{close_week(chain.pat, "22").status()}" }
+      answer(chain, chain.ann, "12:00", "12:30", "manager")
+    })
+
+    outcome = "{statuses[closer]} {statuses[1 - closer]} {causes(chain.ann)[0]}"
+    expect outcome == "200 week_closed meal_break" or outcome == "409 204 unexplained"
+  })
+}
+
+test "when a change of mind races an agreement, an agreement is never undone" {
+  with_ann_clocking([("09:00", "15:00")], chain => {
+    expect answer(chain, chain.ann, "15:00", "17:00", "manager") == "204"
+    hers = each(0, 1)
+    statuses = tasks.map_index(2, i => {
+      if i == hers { return answer(chain, chain.ann, "15:00", "17:00", "worker") }
+      answer(chain, chain.max, "15:00", "17:00", "manager")
+    })
+
+    expect statuses[1 - hers] == "204"
+    if statuses[hers] == "204" {
+      expect waiting(chain.pat) == ["15:00-17:00 payroll"]
+      expect statement(chain.ann, "22").int_at("explanations.1.by") == chain.ann.id
+    } else {
+      expect statuses[hers] == "nothing_to_explain" and causes(chain.ann) == ["agreed_on_manager"]
+    }
+  })
+}
+
+test "an explanation that's sent again with its key is recorded once" {
+  with_ann_clocking([("09:00", "15:00")], chain => {
+    repeating = Person { ..chain.ann, client: chain.ann.client.with_header("idempotency-key", "k") }
+    for _ in 0..2 {
+      expect answer(chain, repeating, "15:00", "17:00", "manager") == "204"
+    }
+
+    expect on_record(chain.ann) == 1
   })
 }
