@@ -4,7 +4,7 @@ import server/scenarios { Reply, anonymous }
 import server/two_worlds
 import ./scene {
   Chain, add_chain, add_person, admin, ask, close_week, fake_keys, go_to, hours_json, offer,
-  publish, rule_on, with_server,
+  publish, rule_on, say, with_server,
 }
 
 with scenarios
@@ -26,13 +26,19 @@ fn set_up_worker(name: Str) -> Customer {
   _ = admin().put("/branches/{branch}/managers/{manager.id}", "")
 
   _ = payroll.client.post("/weeks/2027-03-01/reopen", "")
-  missed = hours_json(branch, "02 09:00", "02 17:00")
+  missed = ["02", "08"].map(day => hours_json(branch, "{day} 09:00", "{day} 17:00")).join(",")
   _ = payroll.client.post(
     "/workers/{worker.id}/corrections",
     "\{\"add\":[{missed}],\"note\":\"{name} forgot\"}",
   )
   _ = rule_on(payroll, worker, "02 09:00", "02 17:00", "manager")
   expect close_week(payroll, "01").status() == 200
+
+  for person in [worker, manager] {
+    body = scene.times("08 09:00", "08 17:00").put("answer", "clock").put("note", "{name} says so")
+    expect person.client.post("/workers/{worker.id}/explanations", body.finish()).status() == 204
+    _ = person.client.get("/weeks/2027-03-08/unexplained")
+  }
 
   shift = publish(manager, branch, worker, "22 09:00", "22 17:00")
   _ = ask(worker, shift, hours_json(branch, "22 09:00", "22 12:00"))
@@ -96,6 +102,7 @@ test "nobody but payroll and Ann can tell what she's paid" {
     }
 
     scene.work([chain.ann, chain.bo], chain.north, "02 09:00", "02 15:00")
+    scene.work([chain.ann], chain.north, "08 09:00", "08 15:00")  // This stays on Max's list.
     go_to("09 09:00")
     _ = worlds.secretly_either(
       owner: chain.ann.client,
@@ -104,7 +111,11 @@ test "nobody but payroll and Ann can tell what she's paid" {
       () => pay_ann(chain, 2000, "worker"),
     )
 
-    // It can't make up these two by itself.
+    // It can't make up these by itself.
+    for person in [chain.bo, chain.max] {
+      _ = say(person, chain.ann, "08 09:00", "08 10:00", "worker")
+    }
+
     shift = publish(chain.max, chain.north, chain.ann, "10 09:00", "10 17:00")
     expect chain.max.client.delete("/shifts/{shift}").status() == 204
     policy = admin().get("/policy/2027-03-01").body
@@ -113,8 +124,35 @@ test "nobody but payroll and Ann can tell what she's paid" {
     worlds.also_get([
       "/payslips?monday=2027-03-01",
       "/weeks/2027-03-01/unexplained",
+      "/weeks/2027-03-08/unexplained",
       "/weeks/2027-03-01/workers/{chain.ann.id}",
       "/weeks/2027-03-01/workers/{chain.bo.id}",
+    ])
+  })
+}
+
+test "nobody but payroll, Ann and that branch's managers can tell what she said" {
+  set_time_limit(10m)
+  two_worlds.run(with_server, worlds => {
+    Chain { ann, bo, max, sue, north, south, .. } = add_chain()
+
+    // Sue runs only South, where Ann has another difference.
+    scene.work([ann], north, "02 09:00", "02 15:00")
+    scene.work([ann, bo], south, "02 15:00", "02 17:00")
+    expect say(max, ann, "02 09:00", "02 15:00", "manager").status() == 204
+    _ = worlds.secretly_either(
+      owner: ann.client,
+      outsiders: [bo.client, sue.client, admin()],
+      () => say(ann, ann, "02 09:00", "02 15:00", "manager"),
+      () => say(ann, ann, "02 09:00", "02 14:00", "clock"),
+    )
+
+    for person in [bo, sue] { _ = say(person, ann, "02 09:00", "02 17:00", "worker") }
+    expect say(sue, ann, "02 15:00", "02 17:00", "worker").status() == 204
+    worlds.also_get([
+      "/weeks/2027-03-01/unexplained",
+      "/weeks/2027-03-01/unexplained?waiting_for=payroll",
+      "/weeks/2027-03-01/workers/{ann.id}",
     ])
   })
 }
