@@ -63,12 +63,24 @@ fn percent_for(day: Int, notice: Int, from: Int, to: Int) -> Int {
   if from == 0 { rate.added } else if to == 0 { rate.cut } else { rate.moved }
 }
 
+// Each explanation has a note of its own.
+pub data Remark { answer: Text, note: Text, by: Int }
+pub data Remarks { worker: Remark? = none, manager: Remark? = none }
+
+fn Remarks.waiting_for(self) -> Text {
+  answers = [@worker, @manager].filter_map(each => each?.answer)
+  if answers.has("clock") or (answers.size == 2 and answers[0] != answers[1]) { return "payroll" }
+  if answers.is_empty() { "both" } else if @worker is none { "worker" } else { "manager" }
+}
+
 pub data Model {
   now: Int = 0,
   shifts: List<Period> = [],
   events: List<Event> = [],
   stretches: List<Period> = [],
   findings: Map<(Int, (Int, Int)), Text> = Map(),  // Initiators, by a minute and its places.
+  remarks: Map<(Int, (Int, Int)), Remarks> = Map(),  // The latest, by the same.
+  explanations: List<(Int, Int, Remark)> = [],  // Each with its start and end.
   wages: Map<Int, Int> = Map(),                    // By the day that each begins.
 }
 
@@ -81,6 +93,10 @@ fn Model.wage_on(self, day: Int) -> Int {
 pub fn Model.places(self, minute: Int) -> (Int, Int) {
   scheduled = place_among(@shifts, minute)
   (scheduled, if minute < @now { place_among(@stretches, minute) } else { scheduled })
+}
+
+pub fn Model.remarks_at(self, minute: Int) -> Remarks {
+  @remarks.get((minute, @places(minute))) else Remarks {}
 }
 
 // The day since which the minute has been at `branch`, but for being off within a day.
@@ -217,12 +233,18 @@ fn Model.entry(self, minute: Int) -> Entry? {
   entry = Entry { places: [posted, expected, scheduled, actual], wage: @wage_on(day), cause: "" }
 
   if scheduled != actual {
-    if @findings.get((minute, (scheduled, actual))) is some(initiator) {
-      settled = Entry { ..entry, cause: "settled_on_{initiator}" }
+    Remarks { worker, manager } = @remarks_at(minute)
+    finding = @findings.get((minute, (scheduled, actual)))
+    is_agreed = worker?.answer == manager?.answer and worker?.answer != "clock"
+    agreed: Text? = if is_agreed { worker?.answer } else { none }
+    if (finding else agreed) is some(initiator) {
+      how = if finding is none { "agreed" } else { "settled" }
+      settled = Entry { ..entry, cause: "{how}_on_{initiator}" }
       if initiator == "worker" or expected == actual { return settled }
       return Entry { ..settled, notice: 0, percent: percent_for(day, 0, expected, actual) }
     }
 
+    if (worker?.answer else "worker") != "worker" { return Entry { ..entry, cause: "unexplained" } }
     if expected == 0 and actual == 0 { return Entry { ..entry, cause: "not_accepted" } }
     return Entry { ..entry, cause: @tolerance(minute) }
   }
@@ -236,6 +258,11 @@ fn Model.entry(self, minute: Int) -> Entry? {
 
   if posted == promised { return none }
   Entry { ..entry, cause: "request" }
+}
+
+pub fn Model.entries(self, start: Int, end: Int) -> List<Entry?> {
+  accepting = @with_turning_up()
+  List.filled_by(end - start, at => accepting.entry(start + at))
 }
 
 pub data Line { start: Int, end: Int, entry: Entry }
@@ -259,6 +286,26 @@ pub fn Model.lines(self, days: [Int]) -> List<Line> {
   }
 
   lines
+}
+
+pub data Item { line: Line, remarks: Remarks, waiting_for: Text }
+
+// Payroll's list, from a week's lines.
+pub fn Model.items(self, lines: [Line]) -> List<Item> {
+  var items = List<Item>()
+  for line in lines.filter(each => each.entry.cause == "unexplained") {
+    for minute in line.start..line.end {
+      remarks = @remarks_at(minute)
+      if edit items.last() is some(last) and minute > line.start and last.remarks == remarks {
+        last.line.end += 1
+      } else {
+        first = Line { ..line, start: minute, end: minute + 1 }
+        items.push(Item { line: first, remarks, waiting_for: remarks.waiting_for() })
+      }
+    }
+  }
+
+  items
 }
 
 // The minutes worked, the wages and the premiums, on the days that have these lines.

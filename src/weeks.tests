@@ -6,7 +6,9 @@ import random
 import server/scenarios { Reply, move_clock }
 import server/test_db
 import ./pay { Pay }
-import ./plain { Entry, Event, Line, Matching, Model, Period, place_among, place_in }
+import ./plain {
+  Entry, Event, Item, Line, Matching, Model, Period, Remark, Remarks, place_among, place_in,
+}
 import ./scene {
   Chain, Person, admin, ask, close_week, fake_keys, offer, punch_in, statement, unexplained,
   with_chain_in,
@@ -212,7 +214,7 @@ data Listed is Json {
   promised_branch_id: Int?,
   scheduled_branch_id: Int?,
   worked_branch_id: Int?,
-  hourly_cents: Int,
+  hourly_cents: Int = 0,  // A manager is sent none.
   cause: Text,
   notice_days: Int?,
   premium_percent: Int,
@@ -234,6 +236,27 @@ fn lines_in(differences: Str) -> List<Line> {
       notice: each.notice_days,
       percent: each.premium_percent,
     },
+  })
+}
+
+data Says is Json { worker_says: Remark?, manager_says: Remark?, waiting_for: Text }
+
+fn items_in(listed: Reply) -> List<Item> {
+  says = json.decode<List<Says>>(listed.json_at("items"))
+  lines = lines_in(listed.json_at("items"))
+  List.filled_by(lines.size, at => Item {
+    line: lines[at],
+    remarks: Remarks { worker: says[at].worker_says, manager: says[at].manager_says },
+    waiting_for: says[at].waiting_for,
+  })
+}
+
+data Recorded is Json { starts_at: Moment, ends_at: Moment, answer: Text, note: Text, by: Int }
+
+fn explanations_in(shown: Reply) -> List<(Int, Int, Remark)> {
+  json.decode<List<Recorded>>(shown.json_at("explanations")).map(each => {
+    Recorded { starts_at, ends_at, answer, note, by } = each
+    (minute_of(starts_at), minute_of(ends_at), Remark { answer, note, by })
   })
 }
 
@@ -259,6 +282,27 @@ fn pay_in(reply: Reply, path: Str) -> (Int, Int, Int) {
   (pay.worked_minutes, pay.wage_cents, pay.premium_cents)
 }
 
+// Max runs both branches, and Sue only South.
+fn Story.is_on_list_of(self, person: Person, entry: Entry) -> Bool {
+  entry.cause == "unexplained"
+    and (person.id != @chain.sue.id or entry.places[2..].has(@chain.south))
+}
+
+fn Story.compare_lists(self, monday: Str, lines: [Line]) {
+  (path, items) = ("/weeks/2027-03-{monday}/unexplained", @model.items(lines))
+  for person in [@chain.pat, @chain.ann] { expect items_in(person.client.get(path)) == items }
+  for wanted in ["payroll", "worker", "manager", "both"] {
+    expect items_in(@chain.pat.client.get("{path}?waiting_for={wanted}"))
+      == items.filter(item => item.waiting_for == wanted)
+  }
+
+  for manager in [@chain.max, @chain.sue] {
+    var theirs = items.filter(item => @is_on_list_of(manager, item.line.entry))
+    for edit item in theirs { item.line.entry.wage = 0 }
+    expect items_in(manager.client.get(path)) == theirs
+  }
+}
+
 fn Story.compare_statements(self) {
   promised = @model.promised_shifts([21, 22, 23])
   for (monday, days) in weeks {
@@ -266,6 +310,52 @@ fn Story.compare_statements(self) {
     expect lines_in(shown.json_at("differences")) == lines
     expect pay_in(shown, "earned") == @model.pay(days, lines)
     expect matching_in(shown.json_at("matches")) == @model.matching(promised, days)
+    expect explanations_in(shown) == @model.explanations.filter(each => days.has(each.0 / 1440))
+    @compare_lists(monday, lines)
+  }
+}
+
+// ## Explanations
+
+fn Story.explain(edit self, person: Person, start: Int, end: Int) {
+  answer = ["manager", "manager", "worker", "worker", "clock"][@rng.below(5)]
+  remark = Remark { answer, note: "note {@model.explanations.size}", by: person.id }
+  body = times(start, end).put("answer", answer).put("note", remark.note).finish()
+  reply = person.client.post("/workers/{@chain.ann.id}/explanations", body)
+
+  is_ann = person.id == @chain.ann.id
+  is_open = @model.entries(start, end).all(found => {
+    entry = found else return false
+    @is_on_list_of(person, entry)
+      or (is_ann and ["grace", "meal_break", "not_accepted"].has(entry.cause))
+  })
+
+  if start < 22 * 1440 < end or not is_open {
+    expect reply.text_at("code") == "nothing_to_explain"
+    return
+  }
+
+  expect reply.status() == 204
+  @model.explanations.push((start, end, remark))
+  for minute in start..end {
+    was = @model.remarks_at(minute)
+    @model.remarks[(minute, @model.places(minute))] = if is_ann {
+      Remarks { ..was, worker: remark }
+    } else {
+      Remarks { ..was, manager: remark }
+    }
+  }
+}
+
+// Several people answer for some or all of a difference, and sometimes run on past its end.
+fn Story.explain_some(edit self) {
+  for line in @model.lines([21, 22, 23]) {
+    if not @one_in(4) { continue }
+    for _ in 0..4 {
+      person = [@chain.ann, @chain.ann, @chain.max, @chain.sue][@rng.below(4)]
+      start = if @one_in(3) { @rng.between(line.start, line.end - 1) } else { line.start }
+      @explain(person, start, max(line.end + pick(edit @rng, [-2, 0, 0, 0, 2]), start + 1))
+    }
   }
 }
 
@@ -320,9 +410,9 @@ fn Story.settle_some(edit self) {
 
 fn Story.close_weeks(edit self) {
   for (monday, days) in weeks {
-    open = @model.lines(days).filter(line => line.entry.cause == "unexplained")
-    expect lines_in(unexplained(@chain, monday).json_at("items")) == open
-    for line in open {
+    open = @model.items(@model.lines(days))
+    expect items_in(unexplained(@chain, monday)) == open
+    for Item { line, .. } in open {
       expect close_week(@chain.pat, monday).text_at("code") == "unexplained"
       @settle(line.start, line.end)
     }
@@ -357,15 +447,20 @@ fn Story.work(edit self) {
     @go_to(mark, @next_place(mark))
     if @one_in(2) { @change_a_shift() }
     if @one_in(6) { @accept_a_change() }
-    if mark == midway { @compare_statements() }
+    if mark == midway {
+      @explain_some()
+      @compare_statements()
+    }
   }
 
   @go_to(23 * 1440 + 660, 0)
 }
 
 fn Story.run_payroll(edit self) {
+  @explain_some()
   @settle_some()
   for _ in 0..2 { @correct_a_stretch() }
+  @explain_some()
   @set_a_wage()
   @compare_statements()
   @close_weeks()
