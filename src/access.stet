@@ -361,14 +361,19 @@ pub fn PayScope.explanations(self) -> sql.Rows<Explanations> {
   Explanations.rows().where("worker_id = any({@worker_ids})").read_only()
 }
 
-// The parts of the week's explanations.
+// The parts of the week's explanations. One explanation can have a part for each minute of a day,
+// so this leaves out those that the same side has since answered again, which can never stand.
 pub fn PayScope.answers(self, week: Span) -> sql.Rows<AnswerRow> {
   """
-    select worker_id, explanation_id, made_by, answer,
+    select distinct on (
+        worker_id, made_by = worker_id, part.starts_at, part.ends_at, scheduled_branch_id, worked_branch_id)
+      worker_id, explanation_id, made_by, answer,
       part.starts_at, part.ends_at, scheduled_branch_id, worked_branch_id
     from {@explanations()} whole join {Parts.rows()} part on part.explanation_id = whole.id
     where whole.starts_at >= {calendar.moment_of(week.start)}
       and whole.starts_at < {calendar.moment_of(week.end)}
+    order by worker_id, made_by = worker_id, part.starts_at, part.ends_at,
+      scheduled_branch_id, worked_branch_id, explanation_id desc
     """
 }
 

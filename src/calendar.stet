@@ -65,6 +65,8 @@ pub fn Calendar.span_of_days(self, first: DayNumber, count: Int) -> Span {
 // A pay week, from Monday to Sunday.
 pub data Week { monday: Date, span: Span }
 
+pub fn Week.is_over(self) -> Bool { Clock.now() >= moment_of(@span.end) }
+
 pub fn Calendar.week_of(self, day: DayNumber) -> Week {
   monday = Date.from_day_number(day).monday()
   Week { monday, span: @span_of_days(monday.day_number(), 7) }

@@ -449,13 +449,21 @@ pub Migrations is db.Schema {
     db_rules.on_delete("explanation_is_kept", "explanation", "false"),
     db_rules.on_update("part_is_final", "explanation_part", "false"),
     db_rules.on_delete("part_is_kept", "explanation_part", "false"),
+    // Like clocking, the running week's explanations don't read `week`. The two hours allow for the
+    // server's copy of the zone's rules.
     db.step(
       "fix_closed_explanations",
       """
+        create function is_in_running_week(moment timestamptz) returns boolean language sql stable
+          return moment >= interval '2 hours' + chain_midnight(
+            (select date_trunc('week', now() at time zone (':' || time_zone))::date from chain));
+
         create constraint trigger closed_week_gains_no_explanation after insert on explanation
-          initially deferred for each row execute function check_span_is_open();
+          initially deferred for each row when (not is_in_running_week(new.starts_at))
+          execute function check_span_is_open();
         create constraint trigger closed_week_gains_no_part after insert on explanation_part
-          initially deferred for each row execute function check_span_is_open()
+          initially deferred for each row when (not is_in_running_week(new.starts_at))
+          execute function check_span_is_open()
         """,
     ),
   ]

@@ -201,6 +201,25 @@ test "a closed week is just the server's, wherever Postgres puts midnight" {
   })
 }
 
+test "a closed week gains no explanation, up to its last minute, wherever Postgres puts midnight" {
+  with_chain(chain => {
+    shift_its_midnights(each(-2, 0, 2))
+    go_to("15 02:30")
+    expect close_week(chain.pat, "08").status() == 200
+
+    go_to("16 09:00")
+    refusals = ["14 23:59", "15 00:00", "16 08:00"].map(when => {
+      start = scene.moment(when)
+      is_refused("""
+        insert into explanation (worker_id, starts_at, ends_at, answer, note, made_by, made_at)
+        values ({chain.ann.id}, {start}, {start + 1m}, 'clock', '', {chain.ann.id}, now())
+        """)
+    })
+
+    expect refusals == [true, false, false]
+  })
+}
+
 test "an early end doesn't let a write close a week before it's over" {
   with_chain(_ => {
     go_to("07 23:00")

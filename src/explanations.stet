@@ -76,7 +76,10 @@ fn explain(caller: Explainer, edit tx: Tx, new: NewExplanation) {
   wanted = calendar.checked_span(new.starts_at, new.ends_at)
   chain = calendar.chain()
   week = chain.week_of(chain.day_of(new.starts_at))
-  closing.check_open(edit tx, week.monday, week.monday)
+
+  // Looking for a closed week makes any closing that's under way start again, so the running week's
+  // explanations don't.
+  if week.is_over() { closing.check_open(edit tx, week.monday, week.monday) }
   sheet = timesheets.load(edit tx, caller.scope(), week)[0]
 
   covered = sheet.reckon().differences.map(paid => paid.difference).filter(each => {

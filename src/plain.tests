@@ -78,10 +78,10 @@ pub data Model {
   shifts: List<Period> = [],
   events: List<Event> = [],
   stretches: List<Period> = [],
-  findings: Map<(Int, (Int, Int)), Text> = Map(),  // Initiators, by a minute and its places.
+  findings: Map<(Int, (Int, Int)), Text> = Map(),    // Initiators, by a minute and its places.
   remarks: Map<(Int, (Int, Int)), Remarks> = Map(),  // The latest, by the same.
-  explanations: List<(Int, Int, Remark)> = [],  // Each with its start and end.
-  wages: Map<Int, Int> = Map(),                    // By the day that each begins.
+  explanations: List<(Int, Int, Remark)> = [],       // Each with its start and end.
+  wages: Map<Int, Int> = Map(),                      // By the day that each begins.
 }
 
 fn Model.wage_on(self, day: Int) -> Int {

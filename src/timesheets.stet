@@ -131,6 +131,17 @@ pub fn days_around(edit tx: Tx, sheet: Timesheet) -> List<Day> {
   before + sheet.days.map(paid => paid.day) + after
 }
 
+// The running week has no payslips, and a write that looked for them would make the closing of
+// another week start again.
+fn paid_for(edit tx: Tx, scope: PayScope, week: Week) -> List<Paid> {
+  if not week.is_over() { return [] }
+  tx.all<Paid>("""
+    select worker_id, sum(worked_minutes)::bigint as worked_minutes,
+      sum(wage_cents)::bigint as wage_cents, sum(premium_cents)::bigint as premium_cents
+    from {scope.payslips()} where monday = {week.monday} group by worker_id
+    """)
+}
+
 // One for each worker in the scope, in its order.
 pub fn load(edit tx: Tx, scope: PayScope, week: Week) -> List<Timesheet> {
   chain = calendar.chain()
@@ -165,12 +176,7 @@ pub fn load(edit tx: Tx, scope: PayScope, week: Week) -> List<Timesheet> {
     .group_by(row => row.worker_id)
   answered = tx.all<AnswerRow>("select * from {scope.answers(week.span)} order by explanation_id")
     .group_by(row => row.worker_id)
-  paid = tx.all<Paid>("""
-    select worker_id, sum(worked_minutes)::bigint as worked_minutes,
-      sum(wage_cents)::bigint as wage_cents, sum(premium_cents)::bigint as premium_cents
-    from {scope.payslips()} where monday = {week.monday} group by worker_id
-    """)
-    .group_by(row => row.worker_id)
+  paid = paid_for(edit tx, scope, week).group_by(row => row.worker_id)
 
   scope.worker_ids.map(worker_id => {
     settlements = rows_of(settled, worker_id)

@@ -16,7 +16,8 @@ import ./statements { DifferenceView }
 import ./timesheets { Timesheet }
 
 pub fn add_routes(edit router: http.Router<Text>) {
-  router.with(timesheets.limits(), group => {
+  // A week that differs at every minute, with the longest notes, takes about the usual memory.
+  router.with(http.Options { ..timesheets.limits(), memory: 512 << 20 }, group => {
     group.query("GET /weeks/:monday/unexplained", list_unexplained)
   })
 }
@@ -66,17 +67,27 @@ fn items_of(
 // A page ends with the batch of workers that brings it to this many differences.
 const full_page = 500
 
+// Or sooner, with the worker who brings its notes to this many bytes, as each item repeats them.
+const full_notes = 1_000_000
+
+fn Item.note_bytes(self) -> Int {
+  (@worker_says?.note.size else 0) + (@manager_says?.note.size else 0)
+}
+
 data Filter is http.Query { after: Int = 0, waiting_for: WaitingFor? = none }
 
 fn list_unexplained(viewer: Viewer, edit tx: Tx, monday: Date, filter: Filter) -> Page<Item> {
   week = calendar.chain().week_named(monday)
-  var items = List<Item>(), after = filter.after
+  var items = List<Item>(), after = filter.after, note_bytes = 0
   while items.size < full_page {
     scope = viewer.crew_after(edit tx, week.span, after)
     sheets = timesheets.load(edit tx, scope, week)
     after = sheets.last()?.worker_id else return Page { items, next: none }
     for sheet in sheets {
-      items += items_of(edit tx, viewer, scope, sheet, filter.waiting_for)
+      theirs = items_of(edit tx, viewer, scope, sheet, filter.waiting_for)
+      note_bytes += theirs.sum(item => item.note_bytes())
+      items += theirs
+      if note_bytes >= full_notes { return Page { items, next: "{sheet.worker_id}" } }
     }
   }
 

@@ -1,5 +1,7 @@
+import json
 import keys { KeyChecks }
 import server/scenarios
+import ./hours { Hours }
 import ./scene { admin, fake_keys, go_to, list_of, publish, with_three_branches, work }
 
 with scenarios
@@ -48,5 +50,33 @@ test "a manager's list has a shift and a stretch that began in an earlier week" 
 
     expect list_of(chain.max).int_at("items.0.worker_id") == chain.ann.id
     expect list_of(chain.sue).int_at("items.0.worker_id") == chain.bo.id
+  })
+}
+
+test "a page ends early once its notes are long, and the next goes on from there" {
+  with_three_branches((chain, _) => {
+    work([chain.bo], chain.north, "22 09:00", "22 10:00")
+    go_to("23 09:00")
+
+    // Ann changes branch every minute, so each is an item.
+    stretches = List.filled_by(300, n => {
+      start = scene.moment("22 09:00") + 1m * n
+      branch_id = if n % 2 == 0 { chain.north } else { chain.south }
+      json.encode(Hours { branch_id, starts_at: start, ends_at: start + 1m })
+    })
+
+    path = "/workers/{chain.ann.id}"
+    _ = chain.pat.client.post(
+      "{path}/corrections",
+      "\{\"add\":[{stretches.join(",")}],\"note\":\"x\"}",
+    )
+    expect list_of(chain.pat).int_at("items.size") == 301
+
+    body = scene.times("22 09:00", "22 14:00").put("answer", "clock").put("note", "🍳".repeat(1000))
+    expect chain.ann.client.post("{path}/explanations", body.finish()).status() == 204
+    first = list_of(chain.pat)
+    expect first.int_at("items.size") == 300
+    second = list_of(chain.pat, "?after={first.text_at("next")}")
+    expect second.int_at("items.size") == 1 and second.int_at("items.0.worker_id") == chain.bo.id
   })
 }

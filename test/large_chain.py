@@ -1,6 +1,7 @@
 #!/usr/bin/env python3
 # Runs the built server on a chain of 5,000 workers. It closes their week while others clock in and
-# out, and checks the totals. Shifts can't be posted in the past, so that week is loaded with psql.
+# out, and checks the totals, and does so again once they've all explained their breaks. Shifts
+# can't be posted in the past, so that week is loaded with psql.
 import datetime
 import http.client
 import json
@@ -34,11 +35,11 @@ def timed(name, work):
     return result
 
 
-def all_pages(token, path):
-    page = call(token, "GET", path)
+def all_pages(token, path, query=""):
+    page = call(token, "GET", f"{path}?{query}")
     items = page["items"]
     while page.get("next"):
-        page = call(token, "GET", f"{path}?after={page['next']}")
+        page = call(token, "GET", f"{path}?{query}&after={page['next']}")
         items += page["items"]
     return items
 
@@ -121,6 +122,65 @@ def load_keenest_trader(manager, branch, week):
     return worker
 
 
+def add_branch(name):
+    branch = call(ADMIN, "POST", "/branches", {"name": name}, 201)["id"]
+    account, token = hire("manager")
+    call(ADMIN, "PUT", f"/branches/{branch}/managers/{account}", status=204)
+    return branch, token
+
+
+def load_visits(branch):
+    """One worker in a hundred also clocked Saturday's first hour at another branch."""
+    psql(f"""
+        insert into stretch (worker_id, branch_id, starts_at, ends_at)
+        select id, {branch}, midnight, midnight + interval '1h'
+        from account, (select timestamptz '{monday + datetime.timedelta(5)} 00:00Z' as midnight) saturday
+        where name = 'loaded' and id % 100 = 0;
+        analyze stretch""")
+
+
+def load_answers(manager, branch):
+    """Everyone disputed each of their breaks, and their manager said that they chose to take it."""
+    psql(f"""
+        insert into explanation (worker_id, starts_at, ends_at, answer, note, made_by, made_at)
+        select id, noon, noon + interval '30m', answer, repeat('x', 200), made_by, now()
+        from account,
+          generate_series(timestamptz '{monday} 12:00Z', '{monday + datetime.timedelta(4)} 12:00Z', '24h') noon,
+          lateral (values ('manager', id), ('worker', {manager})) sides (answer, made_by)
+        where name = 'loaded';
+        insert into explanation_part select id, starts_at, ends_at, {branch} from explanation;
+        analyze explanation, explanation_part""")
+
+
+def load_agreements():
+    """Everyone then gave way."""
+    psql("""
+        with said as (
+          insert into explanation (worker_id, starts_at, ends_at, answer, note, made_by, made_at)
+          select worker_id, starts_at, ends_at, 'worker', note, made_by, now() from explanation where answer = 'manager'
+          returning id, starts_at, ends_at)
+        insert into explanation_part select said.*, (select min(id) from branch) from said""")
+
+
+def explain(token, worker, starts_at, ends_at, answer, note="so it was"):
+    body = {"starts_at": starts_at, "ends_at": ends_at, "answer": answer, "note": note}
+    call(token, "POST", f"/workers/{worker}/explanations", body, 204)
+
+
+def keep_explaining(manager, branch, stop, failures):
+    """A manager keeps answering for a minute early in the running week."""
+    try:
+        worker, _ = hire("crew", hourly_cents=1200)
+        now = datetime.datetime.now(datetime.timezone.utc).replace(second=0, microsecond=0)
+        end = min(now, datetime.datetime.fromisoformat(f"{monday + datetime.timedelta(14)}T03:00+00:00"))
+        times = [each.isoformat() for each in (end - datetime.timedelta(minutes=1), end)]
+        psql(f"insert into stretch (worker_id, branch_id, starts_at, ends_at) values ({worker}, {branch}, '{times[0]}', '{times[1]}')")
+        while not stop.wait(0.01):
+            explain(manager, worker, *times, "clock")
+    except Exception as failure:
+        failures.append(failure)
+
+
 def keep_clocking(token, branch, stop, failures):
     try:
         while not stop.wait(0.01):
@@ -130,10 +190,12 @@ def keep_clocking(token, branch, stop, failures):
         failures.append(failure)
 
 
-def close_while_clocking(payroll, branch):
+def close_while_clocking(payroll, branch, explainer=None):
     stop, failures = threading.Event(), []
     tokens = [hire("crew", hourly_cents=1200)[1] for _ in range(4)]
     threads = [threading.Thread(target=keep_clocking, args=(each, branch, stop, failures)) for each in tokens]
+    if explainer:
+        threads += [threading.Thread(target=keep_explaining, args=(explainer, branch, stop, failures)) for _ in range(2)]
     for thread in threads:
         thread.start()
     try:
@@ -159,10 +221,37 @@ def publish_largest(manager, branch):
     return call(manager, "POST", f"/branches/{branch}/shifts", {"shifts": shifts}, 201)["ids"]
 
 
-with open("server.log", "w") as log:
-    server = subprocess.Popen([os.environ["PROGRAM"]], env=ENV, stdout=subprocess.PIPE, stderr=log, text=True)
-try:
-    assert server.stdout.readline().startswith("ready"), "the server didn't start"
+def try_disputes(payroll, manager_id, manager, branch):
+    """Reopens the week for 50,000 explanations, and closes it again."""
+    unexplained = f"/weeks/{monday}/unexplained"
+    south, souths_manager = add_branch("South")
+    call(payroll, "POST", f"/weeks/{monday}/reopen", status=204)
+    load_visits(south)
+    load_answers(manager_id, branch)
+    assert len(timed("list every dispute", lambda: all_pages(manager, unexplained, "waiting_for=payroll"))) == WORKERS * 5
+    assert len(timed("filter them out", lambda: all_pages(payroll, unexplained, "waiting_for=both"))) == WORKERS // 100
+    visits = timed("list one branch", lambda: all_pages(souths_manager, unexplained))
+    assert len(visits) == WORKERS // 100
+    for visit in visits:
+        body = {"starts_at": visit["starts_at"], "ends_at": visit["ends_at"], "initiator": "worker", "note": "asked"}
+        call(payroll, "POST", f"/workers/{visit['worker_id']}/settlements", body, 204)
+    load_agreements()
+    closed = timed("close while they explain", lambda: close_while_clocking(payroll, branch, manager))
+    assert closed == {"payslips": WORKERS // 100}
+
+
+def with_server(work):
+    with open("server.log", "w") as log:
+        server = subprocess.Popen([os.environ["PROGRAM"]], env=ENV, stdout=subprocess.PIPE, stderr=log, text=True)
+    try:
+        assert server.stdout.readline().startswith("ready"), "the server didn't start"
+        work()
+    finally:
+        server.kill()
+        server.wait()
+
+
+def try_chain():
     branch = call(ADMIN, "POST", "/branches", {"name": "North"}, 201)["id"]
     (manager_id, manager), (_, payroll) = hire("manager"), hire("payroll")
     call(ADMIN, "PUT", f"/branches/{branch}/managers/{manager_id}", status=204)
@@ -178,6 +267,8 @@ try:
     due = {"worked_minutes": 5 * 390, "wage_cents": 5 * 7800, "premium_cents": 5 * 600}
     assert [payslip["due"] for payslip in all_pages(payroll, "/payslips")] == [due] * WORKERS
 
+    try_disputes(payroll, manager_id, manager, branch)
+
     earlier = monday - datetime.timedelta(14)
     path = f"/weeks/{earlier}/workers/{load_busiest_worker(manager_id, branch, earlier)}"
     earned = timed("busiest worker", lambda: call(payroll, "GET", path))["earned"]
@@ -191,11 +282,11 @@ try:
     assert refusal["code"] == "unexplained", refusal
 
     assert len(timed("publish", lambda: publish_largest(manager, branch))) == 700
-finally:
-    server.kill()
-    server.wait()
 
-moved = subprocess.run(
-    [os.environ["PROGRAM"]], env={**ENV, "TIME_ZONE": "Europe/Paris"}, capture_output=True, text=True, timeout=60
-)
-assert moved.returncode == 2 and "TIME_ZONE" in moved.stderr, moved
+
+if __name__ == "__main__":
+    with_server(try_chain)
+    moved = subprocess.run(
+        [os.environ["PROGRAM"]], env={**ENV, "TIME_ZONE": "Europe/Paris"}, capture_output=True, text=True, timeout=60
+    )
+    assert moved.returncode == 2 and "TIME_ZONE" in moved.stderr, moved
