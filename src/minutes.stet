@@ -182,6 +182,52 @@ pub proof fn time_with_no_shift_is_listed(history: History, day: Day, clocked: S
   claim verdict_at(history, day, minute)?.cause == :unexplained
 }
 
+// ## Explanations
+
+// Whether the side ever gave this answer about the minute, as it's scheduled and clocked now.
+spec fn was_said(history: History, day: Day, minute: Int, side: Side, answer: Answer) -> Bool {
+  any each in history.answered {
+    each.span.has(minute)
+      and each.side == side
+      and each.answer == answer
+      and (each.scheduled, each.actual) == whereabouts_at(history, day, minute)
+  }
+}
+
+// Nobody is held to an agreement that both sides didn't make, about that very minute.
+pub proof fn an_agreement_takes_both(history: History, day: Day, minute: Int) {
+  claim if verdict_at(history, day, minute)?.cause == :agreed_on_manager {
+    was_said(history, day, minute, :worker, :manager)
+      and was_said(history, day, minute, :manager, :manager)
+  }
+
+  claim if verdict_at(history, day, minute)?.cause == :agreed_on_worker {
+    was_said(history, day, minute, :worker, :worker)
+      and was_said(history, day, minute, :manager, :worker)
+  }
+}
+
+// How a minute's verdict compares with the one that it would have if nobody had explained anything.
+pub proof fn silence_is_never_agreement(history: History, day: Day, minute: Int) {
+  spec verdict = verdict_at(history, day, minute)
+  spec unanswered = verdict_at(History { ..history, answered: [] }, day, minute)
+
+  // Whatever managers say, nothing changes until the worker answers.
+  claim if not history.answered.any(each => each.side == :worker and each.span.has(minute)) {
+    verdict == unanswered
+  }
+
+  // And all that the worker can do alone is to put the minute on the list.
+  claim if not history.answered.any(each => each.side == :manager and each.span.has(minute)) {
+    verdict == unanswered or verdict?.cause == :unexplained
+  }
+
+  // Nothing that either says gets past payroll's finding.
+  claim if unanswered?.cause is some(:settled_on_manager | :settled_on_worker) {
+    verdict == unanswered
+  }
+}
+
 // ## Lemmas
 
 pub proof fn total_grows(history: History, day: Day, during: Span, percent: Int) {

@@ -45,6 +45,8 @@ pub data DifferenceView {
 pub DifferenceView is Json { writes_null = true }
 
 pub fn view_of(reader: Member, worker_id: Int, paid: PaidDifference) -> DifferenceView {
+  claim (result.hourly_cents is not none) == (reader.role == :payroll or reader.id == worker_id)
+
   difference = paid.difference
   DifferenceView {
     worker_id,

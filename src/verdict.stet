@@ -119,6 +119,21 @@ pub fn judge(
 
 spec fn percent_of(verdict: Verdict?) -> Int { verdict?.percent else 0 }
 
+// An agreement differs from payroll's finding only in the name of its cause.
+pub proof fn agreeing_pays_as_settling(
+  standing: Standing,
+  actual: Place,
+  by: Initiator,
+  day: DayNumber,
+  policy: Policy,
+) {
+  require actual != standing.scheduled()
+
+  spec cause = if by == :manager { Cause.agreed_on_manager } else { Cause.agreed_on_worker }
+  claim judge(standing, actual, :settled(by), day, policy) is some(settled)
+    and judge(standing, actual, :agreed(by), day, policy) == Verdict { ..settled, cause }
+}
+
 // ## What holds for any history
 
 // A minute that the worker last changed themselves earns nothing, unless it's settled or agreed
