@@ -1,6 +1,6 @@
 # Pay for Changed Shifts
 
-An HTTP service on Postgres for a restaurant chain. Managers publish and amend shifts, and the crew accept changes, ask for their own, trade shifts and clock in and out. The service compares all of that, minute by minute, and says who initiated each difference. Payroll settles what's unexplained, and closes each week with payslips.
+An HTTP service on Postgres for a restaurant chain. Managers publish and amend shifts, and the crew accept changes, ask for their own, trade shifts and clock in and out. The service compares all of that, minute by minute, and says who initiated each difference. The worker and a manager can explain a difference between them. Payroll settles what's left, and closes each week with payslips.
 
 ## The policy
 
@@ -27,6 +27,14 @@ Deleting a shift and creating it again pays the same as editing it, within these
 - A deletion with full notice is final, so hours that come back at short notice count as added.
 
 A manager has to answer a request first. While it's pending, they can't edit or delete its shift, or schedule the worker for a minute that it asks for, at that branch. They get 409 with the code `request_pending`, and the message names the request's id. A trade holds nothing up, and nor does a request whose shift has changed or whose time has passed.
+
+## Explaining a difference
+
+The crew can list their own unexplained differences, a manager those whose scheduled or worked branch they run, and payroll all of them. The worker and a manager each answer for any minutes on their own list: `manager` or `worker` for who initiated it, or `clock` if the clock is wrong. For each minute, the worker's latest answer stands, and so does the latest from any manager.
+
+If both say `manager`, or both `worker`, the minute leaves the list, is paid as if payroll had settled it so, and can't be answered again. `clock` never settles anything. Payroll's settlement overrules any answers, and an answer lapses for minutes whose clocked place is then corrected.
+
+The worker may also answer for their `grace`, `meal_break` and `not_accepted` time. It's unexplained while their latest answer is `manager` or `clock`. Their `worker` leaves it excused, unless a manager has said `worker` too, which is an agreement.
 
 [NOTES.md](NOTES.md) has the finer rules.
 
@@ -75,19 +83,22 @@ Send a token as `Authorization: Bearer …`. Times are RFC 3339, in whole minute
 | | `POST /clock/in`, `/clock/out` | For `in`, `branch_id` |
 | Crew, manager | `GET /requests` | `?status=` pending, approved, declined or withdrawn |
 | | `POST /requests/:id/approve`, `/decline`, `/withdraw` | |
+| The worker, manager | `POST /workers/:id/explanations` | `starts_at`, `ends_at`, `answer` (manager, worker or clock), `note` |
 | Crew, manager, payroll | `GET /changes` | `?worker_id=` |
+| | `GET /weeks/:monday/unexplained` | `?waiting_for=` payroll, worker, manager or both. Send it with each page |
 | The worker, payroll | `GET /weeks/:monday/workers/:id` | The statement (below) |
 | | `GET /payslips` | `?monday=` |
 | | `GET /workers/:id/corrections` | |
-| Payroll | `GET /weeks/:monday/unexplained` | |
-| | `POST /workers/:id/settlements` | `starts_at`, `ends_at`, `initiator` (manager or worker), `note` |
+| Payroll | `POST /workers/:id/settlements` | `starts_at`, `ends_at`, `initiator` (manager or worker), `note` |
 | | `POST /workers/:id/corrections` | `remove` (stretches' ids), `add` (hours), `note` |
 | | `PUT /workers/:id/wage/:day` | `hourly_cents`, from that day on |
 | | `POST /weeks/:monday/close`, `/reopen` | |
 
-In one calendar day, a worker may make 100 requests and trades in all, counting the trades that they approve as the partner. The next gets 429 with the code `daily_limit`, and changes nothing. A refused call doesn't count. Declining, withdrawing and clocking are never rationed.
+An unexplained item is a difference, with `worker_says` and `manager_says`, each null or `{answer, note, by, at}`, and `waiting_for`. That's `payroll` if the answers differ or either is `clock`, and otherwise who hasn't answered. An item is split wherever these change, and a manager's has no `hourly_cents`. An explanation gets 409 `week_closed` in a closed week, and 409 `nothing_to_explain` unless the caller may answer for all of its minutes, and they're in one week.
 
-A statement has what's `earned` and `paid`, the `matches` of worked stretches to promised shifts, payroll's `settlements`, and the `differences`. Each difference has one of these causes:
+In one calendar day, a worker may make 100 requests, trades and explanations in all, counting the trades that they approve as the partner. The next gets 429 with the code `daily_limit`, and changes nothing. A refused call doesn't count. Declining, withdrawing and clocking are never rationed.
+
+A statement has what's `earned` and `paid`, the `matches` of worked stretches to promised shifts, payroll's `settlements`, all of the week's `explanations`, oldest first, and the `differences`. Each difference has one of these causes:
 
 | Cause | Initiator | Meaning |
 |-|-|-|
@@ -95,6 +106,7 @@ A statement has what's `earned` and `paid`, the `matches` of worked stretches to
 | `request` | worker | An approved request or a trade |
 | `not_accepted` | worker | Hours added at short notice and not worked, which the worker neither accepted nor turned up for |
 | `settled_on_manager`, `settled_on_worker` | as payroll found | The clock and the schedule disagreed |
+| `agreed_on_manager`, `agreed_on_worker` | as both answered | The same, but the worker and a manager agreed on why |
 | `grace`, `meal_break` | | They disagree, within the policy's tolerance |
 | `unexplained` | | They disagree, and the week can't be closed |
 
@@ -103,18 +115,23 @@ A statement has what's `earned` and `paid`, the `matches` of worked stretches to
 - Ids are consecutive. A gap shows that someone else clocked in or got a payslip, though not who or how much.
 - The database doesn't refuse a backdated change or acceptance, so that old schedules can be imported. No route takes such a time, but someone with access to the database can write one.
 - Which deleted shift has come back is told by its hours alone, so creating one again can reprice another's cut, as [the policy](#the-policy) says. That favors the worker.
+- Clocking in before added hours begin doesn't accept them. A worker who clocks in at 8:55 for added 9 to 17, and whose shift is deleted at 8:58, gets no cut premium unless they had called `accept`.
+- Trades can pile up on a shift that's published far ahead, since the limit is for each day. With 5,040 stretches in the week, a year of them takes about 2 s to close and 4 s for a statement, which is near the 3 s that a transaction may sit idle.
+- Explanations can pile up too, and a manager's have no limit. A week that differs at every minute, with 700 explanations of whole days, takes 2 to 5 s to read or close.
+- An explanation or a settlement for a week that's over can make a closing start again. If they come without a pause, it can fail with 503, and has to be sent again. Explanations for the running week get in its way no more than clocking does, apart from those for its first two hours.
 
 ## What's proved, and what's only tested
 
 **Proved,** of the rules, for any history that they're given:
-- A week's wages cover each clocked minute once, at its day's wage, and are rounded up by less than a cent.
+- A week's wages cover each clocked minute once, at its day's wage, and are rounded up by less than a cent. So no explanation alters them.
 - A week's premium is the sum of each minute's own percentage of its own day's wage, rounded up by less than a cent.
 - The differences have each minute that differs, once and in order, with that minute's cause, percentage and wage.
-- Where the clock and the schedule disagree, the latest settlement that still fits them decides. Failing that, time that was added late and neither accepted nor worked needs no explanation. Nor does time off between two stretches that are at most a break apart, or a difference that fits in the grace as a whole, even across midnight, and is in scheduled time or directly beside it. Any other is unexplained.
-- Time on the clock with no scheduled time in it or beside it is unexplained, however short, unless payroll has settled it.
-- Such a minute earns a premium only if it's settled on a manager. If it's also not as promised, it earns the percentage for no notice.
+- Where the clock and the schedule disagree, the latest settlement that still fits them decides. Next come each side's latest answers that still fit: both `manager` or both `worker` is an agreement, and otherwise the worker's `manager` or `clock` makes the minute unexplained. Failing that, time that was added late and neither accepted nor worked needs no explanation. Nor does time off between two stretches that are at most a break apart, or a difference that fits in the grace as a whole, even across midnight, and is in scheduled time or directly beside it. Any other is unexplained.
+- Time on the clock with no scheduled time in it or beside it is unexplained, however short, unless payroll has settled it or both sides have agreed on it.
+- A minute in which the clock and the schedule disagree earns a premium only if it's settled or agreed on a manager. If it's also not as promised, it earns the percentage for no notice. An agreement is priced just as the same settlement would be.
+- A minute is agreed only if both sides gave that answer about it, as it's now scheduled and clocked. Managers' answers change nothing about a minute that the worker hasn't answered for, and the worker's alone can only make it unexplained. No answer changes a minute that payroll has settled.
 - Working out a worker's payslip fails if any minute of their week is unexplained at the time, and only then. Otherwise it brings what they've been paid for the week to just what they've earned.
-- Only a minute that a manager initiated earns a premium. The minutes that a worker's request alters earn none, unless payroll finds that a manager overruled it.
+- Only a minute that a manager initiated earns a premium. The minutes that a worker's request alters earn none, unless it's settled or agreed that a manager overruled it.
 - When a manager cancels a promised minute at short notice, it earns at least the policy's percentage for that notice. Accepting the change makes no difference to that, and shorter notice never earns less.
 - A minute that a manager adds or moves at short notice earns at least the policy's percentage once it's worked, accepted or not. If the worker wasn't due at that branch when a day began, it earns at least the percentage for that day's notice, whatever was posted and withdrawn earlier. If it's taken off and put back at the same branch on one day, it keeps its notice.
 - An added minute that the worker accepted earns at least a cut's percentage if a manager's next change withdraws it.
@@ -124,21 +141,23 @@ A statement has what's `earned` and `paid`, the `matches` of worked stretches to
 - An edit to another shift makes no difference to a cut, then or later, if that shift keeps some of its own hours and takes over none of the deleted one's.
 - Given the promised shifts, a stretch is matched to every one that it overlaps, and is left unmatched only if none is under 8 hours away.
 
-**Where the proofs stop.** They begin with a worker's changes, stretches, settlements, wages and policies already read, and end before anything is saved or sent. The rules on pay are given each change with the day that it was accepted, whether by `accept` or by turning up. They take it that no two stretches overlap, which the database checks. They cover calls that return, so not a panic or a timeout. That a week's days follow each other without a gap is checked on every call. [src/minutes.stet](src/minutes.stet) says what they take one minute to earn.
+**Where the proofs stop.** They begin with a worker's changes, stretches, settlements, answers, wages and policies already read, and end before anything is saved or sent. The rules on pay are given each change with the day that it was accepted, whether by `accept` or by turning up. They take it that no two stretches overlap, which the database checks. They cover calls that return, so not a panic or a timeout. That a week's days follow each other without a gap is checked on every call. [src/minutes.stet](src/minutes.stet) says what they take one minute to earn.
 
 **Only tested:**
 - That a late change earns no more than it should: which day its notice counts from after several changes, beyond the cases above, and that added hours which were never accepted earn nothing when they're withdrawn.
-- Reading a week from the database, time zones, finding the promised shifts, what a statement shows, and that a closing goes through every worker and saves their payslips. Generated stories of a Sunday, Monday and Tuesday go through the routes, and their statements, matches and payslips are compared with a separate model of each minute. They have midnights, a change of policy, rises, requests, trades, acceptances, turning up, the grace, breaks, settlements, corrections and reopening.
+- Reading a week from the database, time zones, finding the promised shifts, what a statement shows, and that a closing goes through every worker and saves their payslips. Generated stories of a Sunday, Monday and Tuesday go through the routes, and their statements, matches and payslips are compared with a separate model of each minute. They have midnights, a change of policy, rises, requests, trades, acceptances, turning up, the grace, breaks, explanations, settlements, corrections and reopening.
 - Which clocked minutes count as turning up, that they accept a shift which a request has since altered, and that nothing else counts as accepting.
 - That a manager's change is refused just when it's about a request that could still be approved, on generated stories.
-- The daily limit on requests and trades.
+- Who may answer for which minutes, so that the manager's side is a manager of that branch and an agreement can't be changed. Also what's on each person's list, how it's split and who it's waiting for. The same generated stories compare these with the model.
+- The daily limit on requests, trades and explanations.
 - That a closed week never gains an unexplained difference from what happens beside it.
 - Who may call what, and that a manager keeps to their own branches.
-- That no reply to another worker, a manager, the admin or a stranger depends on a worker's wage or on who a difference was settled on. Gaps in ids are left out of that (see [Limits](#limits)).
-- Races and lost replies. A script closes a week of 5,000 workers on the built program.
+- That no reply to another worker, a manager, the admin or a stranger depends on a worker's wage or on who payroll settled a difference on. Gaps in ids are left out of that (see [Limits](#limits)).
+- That no reply to another worker, another branch's manager or the admin depends on what a worker said.
+- Races and lost replies. A script lists and closes a week of 5,000 workers on the built program, without explanations and with them. slow/talkative_workers.py, which is run by hand, tries the most that one worker can say.
 
 **Checked by the database on every write,** whichever route sends it:
 - Nobody has two shifts or two stretches at once.
 - A change counts as a worker's only with their approved request or trade, once, and for just the hours in it. A request is never altered, apart from being answered once.
-- Payslips, the record of changes and the time zone are never rewritten.
-- A closed week's clocked minutes, settlements, wages and policy stay as they are. The server says when the week starts and ends, and the database checks that to within two hours. It can't be closed until half an hour after that end, and after its end by the database's own reckoning. Another program that writes during a closing is held to this only if it's serializable, as the server is.
+- Payslips, the record of changes, explanations and the time zone are never rewritten.
+- A closed week's clocked minutes, settlements, explanations, wages and policy stay as they are. The server says when the week starts and ends, and the database checks that to within two hours. It can't be closed until half an hour after that end, and after its end by the database's own reckoning. Another program that writes during a closing is held to this only if it's serializable, as the server is.
