@@ -1,7 +1,8 @@
 # Notes
 
 ## Open questions
-There are none.
+- May a manager's premium totals count the minutes that payroll settled on a manager? The ticket gives them payroll's rows without the cents, but a row that grew after a settlement would show how it went, against rule 14. So those minutes are left out, and a manager's rows can be lower than payroll's.
+- May they count a cut that was promised at their branch, but moved to one that they don't run and agreed on there? It would show what the worker answered, against rule 13, so it's left out too.
 
 ## Rules that must always hold
 1. I'm paid for every minute that I worked, once, whether or not it was on a schedule.
@@ -18,6 +19,7 @@ There are none.
 12. No explanation alters the wages for time that I clocked.
 13. What I said stays on record, and only I, payroll and that branch's managers can read it.
 14. Managers learn no wage or amount, nor how payroll settled anything.
+15. Across all branches, payroll's premium totals count each minute that earns a premium exactly once, at the percentage on that worker's statement.
 
 ## Other rules
 - Notice is the number of calendar days, in the chain's one time zone, from the change to the day that the minute falls on. So the two halves of an overnight shift can be in different tiers, and each is listed as its own difference.
@@ -47,6 +49,10 @@ There are none.
 - A statement takes the rest of the week to go as it's scheduled, so it shows premiums that are still to come, but only wages for time clocked.
 - A statement shows a promised shift whole, with all of its stretches, if any of them has a part in its week. So a match across Sunday's midnight is in both weeks, though each minute is paid in one.
 - Wages and premiums are each rounded up to the cent, once a week. There's no overtime or tax.
+- In a branch's premium totals, an added or moved minute counts where it's worked, and a cut one where it was promised or, for added hours, last accepted. Hours that the worker asked for are promised where they asked for them. Each row is rounded up once.
+- A branch's totals are worked out as statements are, so in a closed week they show what's earned by today's rules, and not what was paid.
+- A manager's totals leave out every minute that payroll has settled, whichever way, even one that had been agreed. They count an agreed minute only if the manager runs the branch where it was scheduled or worked.
+- Anyone who may not read a branch's totals gets 403, even if there's no such branch or week.
 - Where a policy's tiers overlap, the best one is paid. Once any shift has been posted, a new policy can't begin sooner than the longest notice in it or in the one it replaces.
 - A week can be closed from an hour after it ends, or once Sunday's grace has run out if that's longer. Where Postgres's rules for the zone have it end later, closing also waits until half an hour after that, and answers `not_over` meanwhile. The week's clock, settlements, explanations, wages and policy are then fixed until payroll reopens it. Closing it again issues payslips for the difference, which may be negative.
 - A correction beside a closed week is refused if it makes time there unexplained that wasn't already, as when it takes away the end of a break, or has the worker turn up for a shift whose other hours they missed. Payroll has to reopen that week first.
