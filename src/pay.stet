@@ -86,7 +86,7 @@ fn wage_cents(worked: [Slot], days: [PaidDay], week: Span) -> Int {
 }
 
 // In hundredths of a sixtieth of a cent.
-fn PaidDifference.premium(self) -> Int {
+pub fn PaidDifference.premium(self) -> Int {
   @difference.span.minutes() * @difference.verdict.percent * @hourly_cents
 }
 
