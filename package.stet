@@ -13,4 +13,5 @@ limits src/main.stet
   only src/closing may use src/access.weeks_for_payroll, src/access.payslips_to_issue
   only src/unexplained may use src/access.Viewer.crew_after
   only src/explanations may use src/access.Explainer.scope
+  only src/premiums may use src/access.BranchReader.crew_after
   nobody may use db.unchecked

@@ -464,3 +464,24 @@ pub Explainer is verbs.Caller<Text> {
 pub fn Explainer.is_the_worker(self) -> Bool { @viewer.member.id == @worker_id }
 
 pub fn Explainer.scope(self) -> PayScope { PayScope { worker_ids: [@worker_id] } }
+
+// ## A branch's premiums
+
+// Payroll, asking about the branch that the path names.
+pub check BranchReader { pub branch_id: Int }
+
+data OfBranch { id: Int }
+
+pub BranchReader is verbs.Caller<Text> {
+  checks = ["payroll"]
+  fn admit(take by: SignedIn<Text>, given: OfBranch, edit _tx: verbs.NoDatabase) -> BranchReader {
+    _ = id_in_role(by, :payroll)
+    BranchReader { branch_id: given.id }
+  }
+}
+
+// The next batch of the crew who may have a premium that counts at the branch, in order of id. A
+// minute that was promised or accepted there was once scheduled there.
+pub fn BranchReader.crew_after(self, edit tx: Tx, week: Span, after_id: Int) -> PayScope {
+  batch_of(edit tx, crew_at([@branch_id], week), after_id)
+}

@@ -58,6 +58,7 @@ fn set_up_worker(name: Str) -> Customer {
       "/workers/:id/wage/:day",
       "/workers/:id/settlements",
       "POST /workers/:id/corrections",
+      "/weeks/:monday/branches/:id/premiums",
       "/weeks/:monday/close",
       "/weeks/:monday/reopen",
     ],

@@ -18,6 +18,7 @@ import ./closing
 import ./corrections
 import ./database
 import ./explanations
+import ./premiums
 import ./requests
 import ./settlements
 import ./shifts
@@ -36,6 +37,7 @@ fn add_routes(edit router: http.Router<Text>) {
   terms.add_routes(edit router)
   statements.add_routes(edit router)
   unexplained.add_routes(edit router)
+  premiums.add_routes(edit router)
   explanations.add_routes(edit router)
   settlements.add_routes(edit router)
   closing.add_routes(edit router)
