@@ -11,7 +11,7 @@ import server/http { SignedIn, Staff }
 import server/tables
 import server/verbs
 import ./calendar
-import ./differences { Places }
+import ./differences { Difference, Places }
 import ./span { Span }
 import ./timesheets { AnswerRow }
 
@@ -324,8 +324,8 @@ pub fn payslips_seen_by(member: Member) -> sql.Rows<Payslips> {
 pub fn Member.sees_pay_of(self, worker_id: Int) -> Bool { @role == :payroll or @id == worker_id }
 
 // Crew members whose pay is worked out for the caller. Anything that it's worked out from is read
-// through one. The caller may see all of that, unless the scope comes from a Viewer or an
-// Explainer.
+// through one. The caller may see all of that, unless the scope comes from a Viewer, an Explainer
+// or a BranchReader.
 pub check PayScope { pub worker_ids: List<Int> }
 
 pub fn pay_of(edit tx: Tx, member: Member, worker_id: Int) -> PayScope {
@@ -467,16 +467,32 @@ pub fn Explainer.scope(self) -> PayScope { PayScope { worker_ids: [@worker_id] }
 
 // ## A branch's premiums
 
-// Payroll, asking about the branch that the path names.
-pub check BranchReader { pub branch_id: Int }
+// Payroll, or a manager who runs the branch that the path names.
+pub check BranchReader { viewer: Viewer, pub branch_id: Int }
 
 data OfBranch { id: Int }
 
 pub BranchReader is verbs.Caller<Text> {
-  checks = ["payroll"]
-  fn admit(take by: SignedIn<Text>, given: OfBranch, edit _tx: verbs.NoDatabase) -> BranchReader {
-    _ = id_in_role(by, :payroll)
-    BranchReader { branch_id: given.id }
+  checks = ["payroll or the branch's manager"]
+  fn admit(take by: SignedIn<Text>, given: OfBranch, edit tx: Tx) -> BranchReader {
+    viewer = viewer_of(edit tx, member_of(by))
+    if viewer.member.role != :payroll and not viewer.branch_ids.has(given.id) {
+      fail error.forbidden()
+    }
+
+    BranchReader { viewer, branch_id: given.id }
+  }
+}
+
+pub fn BranchReader.is_payroll(self) -> Bool { @viewer.member.role == :payroll }
+
+// Whether the reader's totals may count the difference. A manager's mustn't show how payroll
+// settled it, or what was answered about it at branches that aren't theirs.
+pub fn BranchReader.sees(self, worker_id: Int, difference: Difference) -> Bool {
+  match difference.verdict.cause {
+    :settled_on_manager | :settled_on_worker => @is_payroll()
+    :agreed_on_manager | :agreed_on_worker => @viewer.sees(worker_id, difference.places)
+    :amendment | :request | :not_accepted | :grace | :meal_break | :unexplained => true
   }
 }
 

@@ -45,6 +45,7 @@ fn set_up_worker(name: Str) -> Customer {
   _ = offer(worker, shift, partner, none)
   _ = offer(partner, publish(manager, branch, partner, "23 09:00", "23 17:00"), worker, none)
   _ = scene.statement(worker, "01")
+  _ = manager.client.get("/weeks/2027-03-22/branches/{branch}/premiums")
   _ = add_person("{name}'s admin", "admin")
   Customer {
     people: [worker.client, partner.client, manager.client],
@@ -58,7 +59,6 @@ fn set_up_worker(name: Str) -> Customer {
       "/workers/:id/wage/:day",
       "/workers/:id/settlements",
       "POST /workers/:id/corrections",
-      "/weeks/:monday/branches/:id/premiums",
       "/weeks/:monday/close",
       "/weeks/:monday/reopen",
     ],
@@ -128,6 +128,7 @@ test "nobody but payroll and Ann can tell what she's paid" {
       "/weeks/2027-03-08/unexplained",
       "/weeks/2027-03-01/workers/{chain.ann.id}",
       "/weeks/2027-03-01/workers/{chain.bo.id}",
+      "/weeks/2027-03-01/branches/{chain.north}/premiums",
     ])
   })
 }
@@ -154,6 +155,7 @@ test "nobody but payroll, Ann and that branch's managers can tell what she said"
       "/weeks/2027-03-01/unexplained",
       "/weeks/2027-03-01/unexplained?waiting_for=payroll",
       "/weeks/2027-03-01/workers/{ann.id}",
+      "/weeks/2027-03-01/branches/{south}/premiums",
     ])
   })
 }

@@ -17,14 +17,19 @@ pub fn add_routes(edit router: http.Router<Text>) {
   })
 }
 
-data TotalView { kind: Kind, premium_percent: Int, minutes: Int, premium_cents: Int }
+data TotalView {
+  kind: Kind,
+  premium_percent: Int,
+  minutes: Int,
+  premium_cents: Int?,  // It's left out for a manager.
+}
 
-fn view_of(total: Total) -> TotalView {
+fn view_of(reader: BranchReader, total: Total) -> TotalView {
   TotalView {
     kind: total.kind,
     premium_percent: total.percent,
     minutes: total.minutes,
-    premium_cents: total.cents(),
+    premium_cents: if reader.is_payroll() { total.cents() } else { none },
   }
 }
 
@@ -38,8 +43,12 @@ fn show_premiums(reader: BranchReader, edit tx: Tx, monday: Date) -> Premiums {
   loop {
     sheets = timesheets.load(edit tx, reader.crew_after(edit tx, week.span, after), week)
     after = sheets.last()?.worker_id else break
-    for sheet in sheets { totals.count(sheet.reckon().differences, reader.branch_id) }
+    for sheet in sheets {
+      seen =
+        sheet.reckon().differences.filter(paid => reader.sees(sheet.worker_id, paid.difference))
+      totals.count(seen, reader.branch_id)
+    }
   }
 
-  Premiums { rows: totals.rows.map(total => view_of(total)) }
+  Premiums { rows: totals.rows.map(total => view_of(reader, total)) }
 }

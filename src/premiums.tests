@@ -22,6 +22,11 @@ fn rows(chain: Chain, branch_id: Int, monday: Str = "22") -> List<(Text, Int, In
     .map(row => (row.kind, row.premium_percent, row.minutes, row.premium_cents))
 }
 
+const no_rows: Str = `{"rows":[]}`
+
+// A manager's reply, for two hours that were cut on the day.
+const two_hours_cut: Str = `{"rows":[{"kind":"cut","premium_percent":100,"minutes":120}]}`
+
 // Publishes 9 to 5 at North, 20 days ahead. Returns the shift's id.
 fn promise(chain: Chain, worker: Person) -> Int {
   go_to("02 09:00")
@@ -49,6 +54,12 @@ fn send_ann_south(chain: Chain) -> Int {
   publish(chain.sue, chain.south, chain.ann, "22 09:00", "22 17:00")
 }
 
+fn agree_she_was_sent_home(chain: Chain, manager: Person) {
+  for person in [chain.ann, manager] {
+    expect say(person, chain.ann, "22 15:00", "22 17:00", "manager").status() == 204
+  }
+}
+
 test "a shift that's changed to later hours has a row for those added, and one for those cut" {
   with_three_branches((chain, _) => {
     shift = promise(chain, chain.ann)
@@ -59,7 +70,10 @@ test "a shift that's changed to later hours has a row for those added, and one f
 
     work([chain.ann], chain.north, "22 11:00", "22 19:00")
     expect rows(chain, chain.north) == expected
-    expect premiums(chain.pat, chain.south).body == `{"rows":[]}`
+    expect premiums(chain.max, chain.north).json_at("rows")
+      == `[{"kind":"added","premium_percent":50,"minutes":120},`
+        + `{"kind":"cut","premium_percent":100,"minutes":120}]`
+    for person in [chain.pat, chain.sue] { expect premiums(person, chain.south).body == no_rows }
   })
 }
 
@@ -93,6 +107,7 @@ test "a moved shift that's then deleted counts where it was promised" {
     go_to("21 09:00")
     delete(chain.sue, shift)
     expect rows(chain, chain.north) == [("cut", 100, 480, 12_800)]
+    expect premiums(chain.max, chain.north).int_at("rows.0.minutes") == 480
     expect rows(chain, chain.south) == []
   })
 }
@@ -123,11 +138,9 @@ test "leaving early counts once both say that a manager asked for it, and a requ
     go_to("23 09:00")
     expect rows(chain, chain.north) == []
 
-    for person in [chain.ann, chain.max] {
-      expect say(person, chain.ann, "22 15:00", "22 17:00", "manager").status() == 204
-    }
-
+    agree_she_was_sent_home(chain, chain.max)
     expect rows(chain, chain.north) == [("cut", 100, 120, 3200)]
+    expect premiums(chain.max, chain.north).body == two_hours_cut
   })
 }
 
@@ -164,6 +177,44 @@ test "settled time counts at a branch where the worker was never scheduled" {
     work([chain.ann], chain.south, "22 09:00", "22 11:00")
     expect rule_on(chain.pat, chain.ann, "22 09:00", "22 11:00", "manager").status() == 204
     expect rows(chain, chain.south) == [("added", 50, 120, 1600)]
+  })
+}
+
+test "a manager's rows are the same whichever way payroll settles, even over an agreement" {
+  (initiator, was_agreed) = (each("manager", "worker"), each(true, false))
+  with_three_branches((chain, _) => {
+    _ = promise(chain, chain.ann)
+    work([chain.ann], chain.north, "22 09:00", "22 15:00")
+    go_to("23 09:00")
+    if was_agreed { agree_she_was_sent_home(chain, chain.max) }
+    expect rule_on(chain.pat, chain.ann, "22 15:00", "22 17:00", initiator).status() == 204
+
+    expect rows(chain, chain.north)
+      == if initiator == "manager" { [("cut", 100, 120, 3200)] } else { [] }
+    expect premiums(chain.max, chain.north).body == no_rows
+  })
+}
+
+test "a manager's rows don't show what was answered at a branch that isn't theirs" {
+  with_three_branches((chain, _) => {
+    _ = send_ann_south(chain)
+    work([chain.ann], chain.south, "22 09:00", "22 15:00")
+    go_to("23 09:00")
+    agree_she_was_sent_home(chain, chain.sue)
+    expect rows(chain, chain.north) == [("cut", 100, 120, 3200)]
+    expect premiums(chain.max, chain.north).body == no_rows
+
+    expect admin().put("/branches/{chain.south}/managers/{chain.max.id}", "").status() == 204
+    expect premiums(chain.max, chain.north).body == two_hours_cut
+  })
+}
+
+test "a manager can read a branch only while they run it" {
+  with_three_branches((chain, _) => {
+    expect premiums(chain.max, chain.north).status() == 200
+    expect premiums(chain.max, chain.north, "23").status() == 404
+    expect admin().delete("/branches/{chain.north}/managers/{chain.max.id}").status() == 204
+    expect premiums(chain.max, chain.north).status() == 403
   })
 }
 
