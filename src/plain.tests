@@ -324,6 +324,50 @@ pub fn Model.pay(self, days: [Int], lines: [Line]) -> (Int, Int, Int) {
   (minutes, (wages + 59) / 60, (premiums + 5999) / 6000)
 }
 
+pub data Cost { kind: Text, premium_percent: Int, minutes: Int, premium_cents: Int? }
+pub Cost is Json
+
+// A premium minute's kind, and the branch that it counts at.
+fn Entry.charge(self) -> (Text, Int) {
+  (promised, worked) = (@places[1], @places[3])
+  if worked == 0 { return ("cut", promised) }
+  if promised == 0 { ("added", worked) } else { ("moved", worked) }
+}
+
+// Payroll's rows for a branch, from the lines of everyone's week.
+pub fn costs_at(branch: Int, lines: [Line]) -> List<Cost> {
+  var rows = List<Cost>()
+  for kind in ["added", "cut", "moved"] {
+    own = lines.filter(line => line.entry.charge() == (kind, branch))
+    for percent in 1..=100 {
+      var minutes = 0, wages = 0
+      for line in own.filter(each => each.entry.percent == percent) {
+        for _ in line.start..line.end {
+          minutes += 1
+          wages += line.entry.wage
+        }
+      }
+
+      cents = (wages * percent + 5999) / 6000
+      if minutes > 0 {
+        rows.push(Cost { kind, premium_percent: percent, minutes, premium_cents: cents })
+      }
+    }
+  }
+
+  rows
+}
+
+// The same, for a manager who runs these branches.
+pub fn costs_for_manager(runs: [Int], branch: Int, lines: [Line]) -> List<Cost> {
+  known = lines.filter(line => {
+    Entry { cause, places, .. } = line.entry
+    cause == "amendment" or (cause == "agreed_on_manager" and places[2..].any(at => runs.has(at)))
+  })
+
+  costs_at(branch, known).map(row => Cost { ..row, premium_cents: none })
+}
+
 // Each unbroken run of promised time at one branch, on some days that follow each other.
 pub fn Model.promised_shifts(self, days: [Int]) -> List<Period> {
   var shifts = List<Period>()

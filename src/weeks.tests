@@ -7,7 +7,7 @@ import server/scenarios { Reply, move_clock }
 import server/test_db
 import ./pay { Pay }
 import ./plain {
-  Entry, Event, Item, Line, Matching, Model, Period, Remark, Remarks, place_among, place_in,
+  Cost, Entry, Event, Item, Line, Matching, Model, Period, Remark, Remarks, place_among, place_in,
 }
 import ./scene {
   Chain, Person, admin, ask, close_week, fake_keys, offer, punch_in, statement, unexplained,
@@ -303,6 +303,39 @@ fn Story.compare_lists(self, monday: Str, lines: [Line]) {
   }
 }
 
+fn costs_shown(person: Person, monday: Str, branch: Int) -> List<Cost> {
+  shown = person.client.get("/weeks/2027-03-{monday}/branches/{branch}/premiums")
+  json.decode<List<Cost>>(shown.json_at("rows"))
+}
+
+// Ann's partners in trades earn premiums too. They aren't in the model, so their statements stand
+// in for it.
+fn Story.compare_costs(self, monday: Str, anns: [Line]) {
+  Chain { north, south, pat, max, sue, .. } = @chain
+  var lines = copy anns
+  for row in test_db.rows("select id from account where name = 'cy'") {
+    shown = pat.client.get("/weeks/2027-03-{monday}/workers/{row[0] else ""}")
+    lines += lines_in(shown.json_at("differences"))
+  }
+
+  var all = List<Cost>()
+  for branch in [north, south] {
+    rows = costs_shown(pat, monday, branch)
+    expect rows == plain.costs_at(branch, lines)
+    expect costs_shown(max, monday, branch)
+      == plain.costs_for_manager([north, south], branch, lines)
+    all += rows
+  }
+
+  expect costs_shown(sue, monday, south) == plain.costs_for_manager([south], south, lines)
+
+  // Wherever it counts, each minute that earns a premium is in one row, at its own percentage.
+  for percent in 1..=100 {
+    expect all.filter(row => row.premium_percent == percent).sum(row => row.minutes)
+      == lines.filter(line => line.entry.percent == percent).sum(line => line.end - line.start)
+  }
+}
+
 fn Story.compare_statements(self) {
   promised = @model.promised_shifts([21, 22, 23])
   for (monday, days) in weeks {
@@ -312,6 +345,7 @@ fn Story.compare_statements(self) {
     expect matching_in(shown.json_at("matches")) == @model.matching(promised, days)
     expect explanations_in(shown) == @model.explanations.filter(each => days.has(each.0 / 1440))
     @compare_lists(monday, lines)
+    @compare_costs(monday, lines)
   }
 }
 
