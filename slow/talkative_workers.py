@@ -6,7 +6,7 @@ import pathlib
 import sys
 
 sys.path.insert(0, str(pathlib.Path(__file__).resolve().parent.parent / "test"))
-from large_chain import ADMIN, all_pages, call, explain, hire, monday, psql, timed, with_server
+from large_chain import ADMIN, all_pages, call, explain, hire, monday, premiums, psql, timed, with_server
 
 
 def load_talker(manager, branches, midnights):
@@ -49,6 +49,7 @@ def try_talkers():
     statement = timed("their statement", lambda: call(token, "GET", f"/weeks/{monday}/workers/{worker}"))
     assert len(statement["explanations"]) == 7 * 101 + 1
     assert len(timed("list both", lambda: all_pages(payroll, f"/weeks/{monday}/unexplained"))) == 2 * 10080
+    assert timed("total both", lambda: premiums(payroll, monday, branches[0])) == []
     refusal = timed("close theirs", lambda: call(payroll, "POST", f"/weeks/{monday}/close", status=409))
     assert refusal["code"] == "unexplained", refusal
 

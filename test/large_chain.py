@@ -44,6 +44,11 @@ def all_pages(token, path, query=""):
     return items
 
 
+def premiums(token, week, branch):
+    rows = call(token, "GET", f"/weeks/{week}/branches/{branch}/premiums")["rows"]
+    return [tuple(row.values()) for row in rows]
+
+
 def hire(role, **more):
     account = call(ADMIN, "POST", "/accounts", {"name": role, "role": role, **more}, 201)["id"]
     return account, call(ADMIN, "POST", f"/accounts/{account}/token", status=201)["token"]
@@ -232,6 +237,8 @@ def try_disputes(payroll, manager_id, manager, branch):
     assert len(timed("filter them out", lambda: all_pages(payroll, unexplained, "waiting_for=both"))) == WORKERS // 100
     visits = timed("list one branch", lambda: all_pages(souths_manager, unexplained))
     assert len(visits) == WORKERS // 100
+    for reader in (souths_manager, payroll):
+        assert timed("total one branch", lambda: premiums(reader, monday, south)) == []
     for visit in visits:
         body = {"starts_at": visit["starts_at"], "ends_at": visit["ends_at"], "initiator": "worker", "note": "asked"}
         call(payroll, "POST", f"/workers/{visit['worker_id']}/settlements", body, 204)
@@ -266,6 +273,9 @@ def try_chain():
     assert timed("close", lambda: close_while_clocking(payroll, branch)) == {"payslips": WORKERS}
     due = {"worked_minutes": 5 * 390, "wage_cents": 5 * 7800, "premium_cents": 5 * 600}
     assert [payslip["due"] for payslip in all_pages(payroll, "/payslips")] == [due] * WORKERS
+    cuts = ("cut", 50, WORKERS * 5 * 60, WORKERS * 5 * 600)
+    assert timed("total every cut", lambda: premiums(payroll, monday, branch)) == [cuts]
+    assert premiums(manager, monday, branch) == [cuts[:3]]
 
     try_disputes(payroll, manager_id, manager, branch)
 
@@ -273,6 +283,7 @@ def try_chain():
     path = f"/weeks/{earlier}/workers/{load_busiest_worker(manager_id, branch, earlier)}"
     earned = timed("busiest worker", lambda: call(payroll, "GET", path))["earned"]
     assert earned == {"worked_minutes": 5040, "wage_cents": 5040 * 20, "premium_cents": 5040 * 5}, earned
+    assert timed("total theirs", lambda: premiums(payroll, earlier, branch)) == [("added", 25, 5040, 5040 * 5)]
     assert timed("close theirs", lambda: call(payroll, "POST", f"/weeks/{earlier}/close")) == {"payslips": 1}
 
     earliest = earlier - datetime.timedelta(14)
