@@ -489,6 +489,8 @@ pub fn BranchReader.is_payroll(self) -> Bool { @viewer.member.role == :payroll }
 // Whether the reader's totals may count the difference. A manager's mustn't show how payroll
 // settled it, or what was answered about it at branches that aren't theirs.
 pub fn BranchReader.sees(self, worker_id: Int, difference: Difference) -> Bool {
+  claim if @is_payroll() { result }
+
   match difference.verdict.cause {
     :settled_on_manager | :settled_on_worker => @is_payroll()
     :agreed_on_manager | :agreed_on_worker => @viewer.sees(worker_id, difference.places)

@@ -25,6 +25,8 @@ data TotalView {
 }
 
 fn view_of(reader: BranchReader, total: Total) -> TotalView {
+  claim (result.premium_cents is not none) == reader.is_payroll()
+
   TotalView {
     kind: total.kind,
     premium_percent: total.percent,
