@@ -1,6 +1,6 @@
 # Pay for Changed Shifts
 
-An HTTP service on Postgres for a restaurant chain. Managers publish and amend shifts, and the crew accept changes, ask for their own, trade shifts and clock in and out. The service compares all of that, minute by minute, and says who initiated each difference. The worker and a manager can explain a difference between them. Payroll settles what's left, and closes each week with payslips.
+An HTTP service on Postgres for a restaurant chain. Managers publish and amend shifts, and the crew accept changes, ask for their own, trade shifts and clock in and out. The service compares all of that, minute by minute, and says who initiated each difference. The worker and a manager can explain a difference between them. Payroll settles what's left, and closes each week with payslips. Payroll and a branch's managers can see what short notice costs that branch.
 
 ## The policy
 
@@ -35,6 +35,14 @@ The crew can list their own unexplained differences, a manager those whose sched
 If both say `manager`, or both `worker`, the minute leaves the list, is paid as if payroll had settled it so, and can't be answered again. `clock` never settles anything. Payroll's settlement overrules any answers, and an answer lapses for minutes whose clocked place is then corrected.
 
 The worker may also answer for their `grace`, `meal_break` and `not_accepted` time. It's unexplained while their latest answer is `manager` or `clock`. Their `worker` leaves it excused, unless a manager has said `worker` too, which is an agreement.
+
+## What short notice costs a branch
+
+A branch's totals for a week, open or closed, have a row for each kind and percentage that has any premium minutes. Rows go `added`, `cut`, `moved`, and within a kind from the lowest percentage. An added or moved minute counts where it's worked. A cut minute counts where it was promised or, for added hours, where it was accepted. As in a statement, each minute belongs to the week that it falls in, and time still to come is taken to go as scheduled.
+
+`premium_cents` uses each minute's own wage, and is rounded up once for the row. A payslip is rounded once for the worker, so the rows can differ from the payslips' sum.
+
+A manager's rows have no `premium_cents`, and can have fewer minutes than payroll's. They leave out the minutes that payroll has settled, and a cut that was agreed on after it was moved to a branch that the manager doesn't run. Otherwise they would show how payroll settled, or what the worker answered there.
 
 [NOTES.md](NOTES.md) has the finer rules.
 
@@ -86,6 +94,7 @@ Send a token as `Authorization: Bearer …`. Times are RFC 3339, in whole minute
 | The worker, manager | `POST /workers/:id/explanations` | `starts_at`, `ends_at`, `answer` (manager, worker or clock), `note` |
 | Crew, manager, payroll | `GET /changes` | `?worker_id=` |
 | | `GET /weeks/:monday/unexplained` | `?waiting_for=` payroll, worker, manager or both. Send it with each page |
+| The branch's manager, payroll | `GET /weeks/:monday/branches/:id/premiums` | Replies `{rows}`, each with `kind`, `premium_percent`, `minutes` and, for payroll, `premium_cents` |
 | The worker, payroll | `GET /weeks/:monday/workers/:id` | The statement (below) |
 | | `GET /payslips` | `?monday=` |
 | | `GET /workers/:id/corrections` | |
@@ -113,6 +122,7 @@ A statement has what's `earned` and `paid`, the `matches` of worked stretches to
 ## Limits
 
 - Ids are consecutive. A gap shows that someone else clocked in or got a payslip, though not who or how much.
+- If agreed minutes leave a manager's totals, they can tell that payroll has settled or corrected them, though not what it decided.
 - The database doesn't refuse a backdated change or acceptance, so that old schedules can be imported. No route takes such a time, but someone with access to the database can write one.
 - Which deleted shift has come back is told by its hours alone, so creating one again can reprice another's cut, as [the policy](#the-policy) says. That favors the worker.
 - Clocking in before added hours begin doesn't accept them. A worker who clocks in at 8:55 for added 9 to 17, and whose shift is deleted at 8:58, gets no cut premium unless they had called `accept`.
@@ -139,6 +149,8 @@ A statement has what's `earned` and `paid`, the `matches` of worked stretches to
 - A minute that's scheduled and worked as promised earns no premium.
 - Deleting a shift and creating it again, with no other change for that worker in between, is paid as follows. On one day, every minute is as one edit would have left it. Days apart, up to the minute's own day, a minute that comes back is as if it had been edited away and back on those days. One that ends up cut or as promised is judged as one edit on the later day, if the deletion is at short notice and the new shift is under 8 hours from the old.
 - An edit to another shift makes no difference to a cut, then or later, if that shift keeps some of its own hours and takes over none of the deleted one's.
+- A minute that earns a premium counts at exactly one branch: where it's worked, or else where it was promised, or else where it was accepted. No other minute counts anywhere.
+- Given the differences, a branch's totals have each minute that counts there once, under its own kind and percentage and at its own wage. The rows are in order, no two have the same kind and percentage, and each is rounded up by less than a cent.
 - Given the promised shifts, a stretch is matched to every one that it overlaps, and is left unmatched only if none is under 8 hours away.
 
 **Where the proofs stop.** They begin with a worker's changes, stretches, settlements, answers, wages and policies already read, and end before anything is saved or sent. The rules on pay are given each change with the day that it was accepted, whether by `accept` or by turning up. They take it that no two stretches overlap, which the database checks. They cover calls that return, so not a panic or a timeout. That a week's days follow each other without a gap is checked on every call. [src/minutes.stet](src/minutes.stet) says what they take one minute to earn.
@@ -149,12 +161,13 @@ A statement has what's `earned` and `paid`, the `matches` of worked stretches to
 - Which clocked minutes count as turning up, that they accept a shift which a request has since altered, and that nothing else counts as accepting.
 - That a manager's change is refused just when it's about a request that could still be approved, on generated stories.
 - Who may answer for which minutes, so that the manager's side is a manager of that branch and an agreement can't be changed. Also what's on each person's list, how it's split and who it's waiting for. The same generated stories compare these with the model.
+- That a branch's totals go through every worker who has a premium there, and have no empty row, and which minutes a manager's leave out. The same generated stories compare each branch's rows with the model, and all of them together with the statements.
 - The daily limit on requests, trades and explanations.
 - That a closed week never gains an unexplained difference from what happens beside it.
 - Who may call what, and that a manager keeps to their own branches.
 - That no reply to another worker, a manager, the admin or a stranger depends on a worker's wage or on who payroll settled a difference on. Gaps in ids are left out of that (see [Limits](#limits)).
 - That no reply to another worker, another branch's manager or the admin depends on what a worker said.
-- Races and lost replies. A script lists and closes a week of 5,000 workers on the built program, without explanations and with them. slow/talkative_workers.py, which is run by hand, tries the most that one worker can say.
+- Races and lost replies. A script lists, totals and closes a week of 5,000 workers on the built program, without explanations and with them. slow/talkative_workers.py, which is run by hand, tries the most that one worker can say.
 
 **Checked by the database on every write,** whichever route sends it:
 - Nobody has two shifts or two stretches at once.
