@@ -132,31 +132,44 @@ A statement has what's `earned` and `paid`, the `matches` of worked stretches to
 
 ## What's proved, and what's only tested
 
-**Proved,** of the rules, for any history that they're given:
-- A week's wages cover each clocked minute once, at its day's wage, and are rounded up by less than a cent. So no explanation alters them.
-- A week's premium is the sum of each minute's own percentage of its own day's wage, rounded up by less than a cent.
-- The differences have each minute that differs, once and in order, with that minute's cause, percentage and wage.
-- Where the clock and the schedule disagree, the latest settlement that still fits them decides. Next come each side's latest answers that still fit: both `manager` or both `worker` is an agreement, and otherwise the worker's `manager` or `clock` makes the minute unexplained. Failing that, time that was added late and neither accepted nor worked needs no explanation. Nor does time off between two stretches that are at most a break apart, or a difference that fits in the grace as a whole, even across midnight, and is in scheduled time or directly beside it. Any other is unexplained.
-- Time on the clock with no scheduled time in it or beside it is unexplained, however short, unless payroll has settled it or both sides have agreed on it.
-- A minute in which the clock and the schedule disagree earns a premium only if it's settled or agreed on a manager. If it's also not as promised, it earns the percentage for no notice. An agreement is priced just as the same settlement would be.
-- A minute is agreed only if both sides gave that answer about it, as it's now scheduled and clocked. Managers' answers change nothing about a minute that the worker hasn't answered for, and the worker's alone can only make it unexplained. No answer changes a minute that payroll has settled.
-- Working out a worker's payslip fails if any minute of their week is unexplained at the time, and only then. Otherwise it brings what they've been paid for the week to just what they've earned.
-- Only a minute that a manager initiated earns a premium. The minutes that a worker's request alters earn none, unless it's settled or agreed that a manager overruled it.
-- When a manager cancels a promised minute at short notice, it earns at least the policy's percentage for that notice. Accepting the change makes no difference to that, and shorter notice never earns less.
-- A minute that a manager adds or moves at short notice earns at least the policy's percentage once it's worked, accepted or not. If the worker wasn't due at that branch when a day began, it earns at least the percentage for that day's notice, whatever was posted and withdrawn earlier. If it's taken off and put back at the same branch on one day, it keeps its notice.
-- An added minute that the worker accepted earns at least a cut's percentage if a manager's next change withdraws it.
-- Given the minutes in which the worker turned up at a branch, a manager's change is accepted by that day if its shift has one of them, there, and still stood as they left it. That never undoes or delays a call of `accept`, and alters nothing else about a change.
-- A minute that's scheduled and worked as promised earns no premium.
-- Deleting a shift and creating it again, with no other change for that worker in between, is paid as follows. On one day, every minute is as one edit would have left it. Days apart, up to the minute's own day, a minute that comes back is as if it had been edited away and back on those days. One that ends up cut or as promised is judged as one edit on the later day, if the deletion is at short notice and the new shift is under 8 hours from the old.
-- An edit to another shift makes no difference to a cut, then or later, if that shift keeps some of its own hours and takes over none of the deleted one's.
-- A minute that earns a premium counts at exactly one branch: where it's worked, or else where it was promised, or else where it was accepted. No other minute counts anywhere.
-- Given the differences, a branch's totals have each minute that counts there once, under its own kind and percentage and at its own wage. The rows are in order, no two have the same kind and percentage, and each is rounded up by less than a cent.
-- Given the promised shifts, a stretch is matched to every one that it overlaps, and is left unmatched only if none is under 8 hours away.
+**Proved,** for any history of a worker's shifts and hours:
 
-**Where the proofs stop.** They begin with a worker's changes, stretches, settlements, answers, wages and policies already read, and end before anything is saved or sent. The rules on pay are given each change with the day that it was accepted, whether by `accept` or by turning up. They take it that no two stretches overlap, which the database checks. They cover calls that return, so not a panic or a timeout. That a week's days follow each other without a gap is checked on every call. [src/minutes.stet](src/minutes.stet) says what they take one minute to earn.
+*Pay*
+- A week's wages cover each clocked minute once, at its day's wage. So no explanation alters them.
+- A week's premium is the sum of each minute's own percentage of its day's wage. Wages and premium are each rounded up by less than a cent.
+- A week's differences list each minute that differs, once and in order, with its cause, percentage and wage.
+- A worker's payslip is refused if any minute of their week is unexplained, and only then. Otherwise it brings what they've been paid for the week to just what they've earned.
+
+*Changes to the schedule*
+- Only a minute that a manager initiated earns a premium, and one that's scheduled and worked as promised earns none.
+- The minutes that a worker's request alters earn no premium, unless it's settled or agreed that a manager overruled it. †
+- A promised minute that a manager cancels at short notice earns at least the policy's percentage, whether or not the worker accepts that. Shorter notice never earns less. †
+- So does an added minute that the worker accepted by the end of its day, if the very next change is a manager's that withdraws it. †
+- A minute that a manager adds or moves at short notice earns at least the policy's percentage once it's worked, accepted or not. If the worker wasn't due at that branch when a day began, their notice counts from that day at the earliest, whatever was posted and withdrawn before. A minute that's taken off and put back at the same branch on one day keeps its notice.
+- Turning up for a shift, at its branch and as a manager left it, accepts that manager's change by that day. It never undoes or delays a call of `accept`. Which clocked minutes count as turning up is only tested.
+- Deleting a shift and creating it again on one day pays as one edit. Days apart, a minute that comes back by its own day pays as if it had been edited away and back on those days. One that ends up cut or as promised pays as one edit on the later day, if the deletion was at short notice and the new shift is under 8 hours from the old. All of this is proved only where the worker's schedule has no other change in between. With one, it can pay less, as [REVIEWS.md](REVIEWS.md) shows.
+- Editing another shift never alters a cut, if that shift keeps some of its own hours and takes over none of the deleted one's.
+
+† Proved while that's the latest change to the worker's schedule. Apart from the last two rules above, what later changes do to the minute is only tested.
+
+*When the clock and the schedule disagree*
+- Payroll's latest settlement comes first, and no answer changes it. Then comes an agreement, and then the worker's `manager` or `clock`, which makes the minute unexplained. A settlement or an answer counts only while the minute is scheduled and clocked as it was then.
+- Failing those, the minute is unexplained unless it's in a break, in the grace, or was added late and neither accepted nor worked. A break is time off between two stretches that are close enough. The grace has to fit the whole difference, even across midnight, in scheduled time or directly beside it. That a settlement, a break or the grace then keeps the minute off the list is only tested.
+- Time on the clock with no scheduled time in it or beside it is unexplained, however short, unless it's settled or agreed.
+- A minute is agreed only if both sides gave the same answer about it. A manager's answer alone changes nothing, and the worker's alone can only make it unexplained.
+- The minute earns a premium only if it's settled or agreed on a manager, and those two pay the same. If it's not as promised, that's the percentage for no notice. What it pays for added hours that were accepted and then missed, as when the worker is sent home, is only tested.
+
+*Branches and matches*
+- A minute that earns a premium counts at exactly one branch: where it's worked, or else where it was promised, or else where it was accepted. No other minute counts anywhere.
+- Once the differences are found, a branch's totals have each minute that counts there once, under its own kind and percentage and at its own wage. The rows are in order, no two have the same kind and percentage, and each is rounded up by less than a cent.
+- Once the promised shifts are found, a stretch is matched to every one that it overlaps, and is left unmatched only if none is under 8 hours away.
+
+**Where the proofs stop.** They begin with a worker's changes, stretches, settlements and answers already read, along with each day's wage and policy, and end before anything is saved or sent. They take it that no two stretches overlap, which the database checks. They cover calls that return, so not a panic or a timeout. That a week's days follow each other without a gap is checked on every call. [src/minutes.stet](src/minutes.stet) says what they take one minute to earn, using the program's own rule in [src/verdict.stet](src/verdict.stet).
 
 **Only tested:**
-- That a late change earns no more than it should: which day its notice counts from after several changes, beyond the cases above, and that added hours which were never accepted earn nothing when they're withdrawn.
+- Which minutes are promised, as when a shift is posted with full notice. The proved rules on promised minutes rely on that.
+- Which day a change's notice counts from after several changes, beyond the cases above. That added hours which were never accepted earn nothing when they're withdrawn.
+- That clocking in and out records the right minutes.
 - Reading a week from the database, time zones, finding the promised shifts, what a statement shows, and that a closing goes through every worker and saves their payslips. Generated stories of a Sunday, Monday and Tuesday go through the routes, and their statements, matches and payslips are compared with a separate model of each minute. They have midnights, a change of policy, rises, requests, trades, acceptances, turning up, the grace, breaks, explanations, settlements, corrections and reopening.
 - Which clocked minutes count as turning up, that they accept a shift which a request has since altered, and that nothing else counts as accepting.
 - That a manager's change is refused just when it's about a request that could still be approved, on generated stories.
